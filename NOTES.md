@@ -1,0 +1,21 @@
+# Notes
+
+## Open questions about the spec
+- **Which number is "the imbalance"?** We use the surplus: the list places that items hold beyond
+  their fair share (the Robin Hood index, before dividing). It's a whole number, so rounding never
+  decides a recommendation. Skewness, the other usual measure, is reported but decides nothing,
+  since it can be high for lists that are almost even.
+- **How popular is a hub?** "Nearly everyone's list" would find none in a large collection, so a hub
+  is an item in more than twice its fair share of the lists.
+- **Can a correction be recommended with no known matches?** We say yes, on the imbalance alone.
+- **Is "fewer of the known matches" a total?** We say yes, so a recommended correction may lose one
+  match if it gains another.
+
+## Rules that must always hold
+1. Appearance counts add up exactly to the total length of the lists.
+2. No item is its own neighbor, and no list names an item twice.
+3. A list holds the nearest items: nothing that it leaves out is nearer than something in it.
+4. The corrected distance from A to B is the corrected distance from B to A.
+5. A correction is recommended only if it reduces the imbalance without finding fewer of the known
+   matches.
+6. Reranking a query only reorders its candidates. None is lost, repeated or made up.
