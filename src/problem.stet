@@ -1,0 +1,17 @@
+// Why the package refuses an input.
+
+pub type Problem =
+  | wrong_row_size(row: Int, size: Int, expected: Int)
+  | not_finite(from: Int, to: Int)
+  | asymmetric(from: Int, to: Int)
+
+pub Problem is Shown {
+  fn text(self) -> Text {
+    match self {
+      :wrong_row_size(row, size, expected) => "row {row} has {size} distances, but needs {expected}"
+      :not_finite(from, to) => "the distance from item {from} to item {to} isn't finite"
+      :asymmetric(from, to) =>
+        "items {from} and {to} disagree about their distance (from_rows_averaged accepts that)"
+    }
+  }
+}
