@@ -4,6 +4,7 @@ pub type Problem =
   | wrong_row_size(row: Int, size: Int, expected: Int)
   | not_finite(from: Int, to: Int)
   | asymmetric(from: Int, to: Int)
+  | bad_list_size(size: Int, item_count: Int)
 
 pub Problem is Shown {
   fn text(self) -> Text {
@@ -12,6 +13,8 @@ pub Problem is Shown {
       :not_finite(from, to) => "the distance from item {from} to item {to} isn't finite"
       :asymmetric(from, to) =>
         "items {from} and {to} disagree about their distance (from_rows_averaged accepts that)"
+      :bad_list_size(size, item_count) =>
+        "list_size is {size}, but must be at least 1 and less than the item count, {item_count}"
     }
   }
 }

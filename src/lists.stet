@@ -1,0 +1,105 @@
+// Each item's list of its nearest neighbors.
+
+import parallel
+import ./distances { Distances }
+
+// `distance` is the corrected one. Without a correction it's the same as `original_distance`.
+pub data Neighbor { item: Int, distance: F64, original_distance: F64 }
+
+// `neighbors[item]` holds that item's `list_size` nearest neighbors, the nearest first.
+pub type Lists { pub readonly list_size: Size, pub readonly neighbors: List<List<Neighbor>> }
+  claim 1 <= @list_size < @neighbors.size
+  claim every list in @neighbors { list.size == @list_size and has_no_repeats(list) }
+  claim every owner, list in @neighbors {
+    every neighbor in list {
+      0 <= neighbor.item < @neighbors.size and neighbor.item != owner
+    }
+  }
+
+pub spec fn has_no_repeats(list: [Neighbor]) -> Bool {
+  list.all_distinct(neighbor => neighbor.item)
+}
+
+// Lists the neighbors by their corrected distances, and settles ties by the original ones.
+pub fn find_lists(corrected: Distances, original: Distances, list_size: Int) -> Lists {
+  require corrected.item_count() == original.item_count(), 1 <= list_size < original.item_count()
+
+  claim result.list_size == list_size and result.neighbors.size == original.item_count()
+
+  neighbors = parallel.filled_by(
+    original.item_count(),
+    owner => nearest(others(owner, corrected, original), list_size),
+  )
+
+  Lists { list_size, neighbors }
+}
+
+// Returns every item but `owner`, starting after it and wrapping around. This order settles exact
+// ties. If it started at item 0 for every owner, ties alone would turn the first items into hubs.
+fn others(owner: Int, corrected: Distances, original: Distances) -> List<Neighbor> {
+  require corrected.item_count() == original.item_count(), 0 <= owner < original.item_count()
+
+  claim result.size == original.item_count() - 1 and has_no_repeats(result)
+  claim every other in result {
+    0 <= other.item < original.item_count() and other.item != owner
+  }
+
+  later_count = original.item_count() - 1 - owner
+  List.filled_by(original.item_count() - 1, at => {
+    item = if at < later_count { owner + 1 + at } else { at - later_count }
+    Neighbor {
+      item,
+      distance: corrected.between(owner, item),
+      original_distance: original.between(owner, item),
+    }
+  })
+}
+
+// Returns the `count` nearest candidates in order. Those that tie stay in the order given.
+fn nearest(candidates: [Neighbor], count: Size) -> List<Neighbor> {
+  require 1 <= count <= candidates.size
+
+  claim result.size == count
+  claim every neighbor in result {
+    any candidate in candidates { identical(neighbor, candidate) }
+  }
+
+  claim if has_no_repeats(candidates) { has_no_repeats(result) }
+
+  // Candidates gather in `best`, which is cut back whenever it has doubled. Most of them are no
+  // nearer than the last one to survive a cut, and cost a single comparison.
+  var best = List<Neighbor>(), cutoff: Neighbor? = none
+  for at, candidate in candidates {
+    invariant if cutoff is none { best.size == at } else { best.size >= count }
+    invariant every kept in best {
+      any i in 0..at { identical(kept, candidates[i]) }
+    }
+
+    invariant if has_no_repeats(candidates) { has_no_repeats(best) }
+
+    if cutoff is some(last) and not is_nearer(candidate, last) { continue }
+    best.push(candidate)
+    if best.size == 2 * count {
+      keep_nearest(edit best, count)
+      cutoff = best[count - 1]
+    }
+  }
+
+  keep_nearest(edit best, count)
+  best
+}
+
+fn keep_nearest(edit neighbors: List<Neighbor>, count: Size) {
+  neighbors.sort_with(is_nearer)
+  neighbors.truncate(count)
+}
+
+pub fn is_nearer(a: Neighbor, b: Neighbor) -> Bool {
+  a.distance < b.distance
+    or (a.distance == b.distance and a.original_distance < b.original_distance)
+}
+
+// The lists without their distances.
+pub fn Lists.items(self) -> List<List<Int>> {
+  @neighbors.map(list => list.map(neighbor => neighbor.item))
+}

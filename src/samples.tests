@@ -1,0 +1,25 @@
+// Collections for the tests.
+
+import random
+import ./distances { Distances }
+
+// Points on a line.
+pub fn on_line(positions: [F64]) -> Distances {
+  Distances.by(positions.size, (a, b) => (positions[a] - positions[b]).abs())
+}
+
+pub type ItemCount = Int where 2 <= it <= 24
+pub type LevelCount = Int where 1 <= it <= 200
+
+// The recipe for a random collection. One with few levels of distance has many ties.
+pub data Sample { item_count: ItemCount, level_count: LevelCount, seed: u32, size_choice: u8 }
+
+// Whole numbers, some of them negative, that needn't fit any geometry.
+pub fn Sample.distances(self) -> Distances {
+  var rng = random.new(@seed)
+  levels = List.filled_by(@item_count * @item_count, _ => rng.below(@level_count) - 2)
+  Distances.by(@item_count, (a, b) => F64(levels[a * @item_count + b]))
+}
+
+// Any size that this collection allows.
+pub fn Sample.list_size(self) -> Int { 1 + Int(@size_choice) % (@item_count - 1) }
