@@ -4,10 +4,12 @@
 pub module
 
 import ./src/distances
+import ./src/imbalance
 import ./src/lists
 import ./src/problem
 
 pub type Distances = distances.Distances
+pub type Imbalance = imbalance.Imbalance
 pub type Lists = lists.Lists
 pub type Neighbor = lists.Neighbor
 pub type Problem = problem.Problem

@@ -23,3 +23,8 @@ pub fn Sample.distances(self) -> Distances {
 
 // Any size that this collection allows.
 pub fn Sample.list_size(self) -> Int { 1 + Int(@size_choice) % (@item_count - 1) }
+
+// Item 0 is at 1 from every other item, and they're at 2 from each other.
+pub fn star(item_count: Size) -> Distances {
+  Distances.by(item_count, (a, _) => if a == 0 { 1.0 } else { 2.0 })
+}

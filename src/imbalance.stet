@@ -1,0 +1,90 @@
+// Measures how unevenly the items appear in each other's lists.
+
+import ./lists { Lists, Neighbor }
+
+// If the lists were perfectly even, each item would appear in `list_size` of them. That's its fair
+// share.
+pub type Imbalance {
+  // For each item, the number of lists that it's in.
+  pub readonly appearances: List<Int>,
+
+  // The items with more than twice their fair share, the most popular first.
+  pub readonly hubs: List<Int>,
+
+  // The items that are in no list, in order.
+  pub readonly orphans: List<Int>,
+
+  // The places that items hold beyond their fair share, which is how many would have to change
+  // hands to make the lists even. Corrections are judged by this.
+  pub readonly surplus: Int,
+
+  // The surplus as a part of all the places, from 0 to 1. It's known as the Robin Hood index.
+  pub readonly surplus_share: F64,
+
+  // The skewness of the appearance counts, or 0 if they're all equal.
+  pub readonly skewness: F64,
+}
+
+pub fn Imbalance.of(lists: Lists) -> Imbalance {
+  claim result.appearances.size == lists.neighbors.size
+  claim result.appearances.sum() == lists.neighbors.sum(list => list.size)
+  claim every item, count in result.appearances { count == places_of(item, lists.neighbors) }
+  claim every item in 0..lists.neighbors.size {
+    result.hubs.has(item) == (result.appearances[item] > 2 * lists.list_size)
+      and result.orphans.has(item) == (result.appearances[item] == 0)
+  }
+
+  claim result.surplus == result.appearances.sum(count => max(count - lists.list_size, 0))
+
+  fair_share = lists.list_size
+  appearances = count_appearances(lists)
+  items = List.filled_by(appearances.size, item => item)
+  var hubs = items.filter(item => appearances[item] > 2 * fair_share)
+  hubs.sort_by_int(item => -appearances[item])
+  surplus = appearances.sum(count => max(count - fair_share, 0))
+  Imbalance {
+    hubs,
+    orphans: items.filter(item => appearances[item] == 0),
+    surplus,
+    surplus_share: F64(surplus) / F64(appearances.size * fair_share),
+    skewness: skewness(appearances, fair_share),
+    appearances,
+  }
+}
+
+spec fn places_of(item: Int, lists: [List<Neighbor>]) -> Int {
+  lists.sum(list => list.count(neighbor => neighbor.item == item))
+}
+
+fn count_appearances(lists: Lists) -> List<Int> {
+  claim result.size == lists.neighbors.size
+  claim result.sum() == lists.neighbors.sum(list => list.size)
+  claim every item, count in result { count == places_of(item, lists.neighbors) }
+
+  var appearances = List.filled(lists.neighbors.size, 0)
+  for owner, list in lists.neighbors {
+    invariant appearances.sum() == lists.neighbors[..owner].sum(done => done.size)
+    invariant every item, count in appearances {
+      count == places_of(item, lists.neighbors[..owner])
+    }
+
+    spec before = appearances
+    for at, neighbor in list {
+      invariant appearances.sum() == before.sum() + at
+      invariant every item, count in appearances {
+        count == before[item] + list[..at].count(done => done.item == item)
+      }
+
+      appearances[neighbor.item] += 1
+    }
+  }
+
+  appearances
+}
+
+fn skewness(counts: [Int], mean: Int) -> F64 {
+  size = F64(counts.size)
+  variance = counts.sum(count => F64(count - mean).powi(2)) / size
+  if variance == 0.0 { return 0.0 }
+  counts.sum(count => F64(count - mean).powi(3)) / size / (variance * variance.sqrt())
+}

@@ -1,0 +1,45 @@
+import ./distances { Distances }
+import ./lists { find_lists }
+import ./samples { Sample, on_line, star }
+
+fn imbalance_of(distances: Distances, list_size: Int) -> Imbalance {
+  Imbalance.of(find_lists(distances, distances, list_size))
+}
+
+test "the center of a star is a hub, and most of its points are orphans" {
+  imbalance = imbalance_of(star(5), 1)
+  expect imbalance.appearances == [4, 1, 0, 0, 0]
+  expect imbalance.hubs == [0] and imbalance.orphans == [2, 3, 4]
+  expect imbalance.surplus == 3 and imbalance.surplus_share == 0.6
+
+  // The deviations are 3, 0, -1, -1 and -1, so the moments are 12/5 and 24/5.
+  expect imbalance.skewness.is_near(1.2909944487, 1e-9)
+}
+
+test "exactly twice the fair share doesn't make a hub" {
+  expect imbalance_of(star(3), 1).hubs == []
+  expect imbalance_of(star(4), 1).hubs == [0]
+}
+
+test "even lists have no imbalance" {
+  imbalance = imbalance_of(on_line([0.0, 1.0, 5.0, 6.0]), 1)
+  expect imbalance.hubs == [] and imbalance.orphans == []
+  expect imbalance.surplus == 0 and imbalance.skewness == 0.0
+}
+
+test "the hubs come in order of popularity" {
+  // Item 0 is the center of three items, and item 4 is the center of four.
+  stars = Distances.by(9, (a, b) => if (a == 0 and b < 4) or a == 4 { 1.0 } else { 2.0 })
+  expect imbalance_of(stars, 1).hubs == [4, 0]
+}
+
+test "the counts agree with searching the lists" (sample: Sample) {
+  distances = sample.distances()
+  lists = find_lists(distances, distances, sample.list_size())
+  imbalance = Imbalance.of(lists)
+  items = lists.items()
+  for item, count in imbalance.appearances { expect count == items.count(list => list.has(item)) }
+
+  // What the popular items have too much of is just what the others lack.
+  expect imbalance.surplus == imbalance.appearances.sum(count => max(lists.list_size - count, 0))
+}
