@@ -3,24 +3,35 @@
 
 pub module
 
+import ./src/correction
 import ./src/distances
 import ./src/imbalance
 import ./src/lists
+import ./src/options
 import ./src/problem
 
+pub type Correction = correction.Correction
 pub type Distances = distances.Distances
 pub type Imbalance = imbalance.Imbalance
 pub type Lists = lists.Lists
+pub type Method = correction.Method
 pub type Neighbor = lists.Neighbor
+pub type Options = options.Options
 pub type Problem = problem.Problem
 
 // Finds each item's nearest neighbors, with no correction.
 pub fn neighbor_lists(distances: Distances, list_size: Int = 10) -> Lists fails Problem {
   claim succeeds == (1 <= list_size < distances.item_count())
 
-  if not (1 <= list_size < distances.item_count()) {
-    fail :bad_list_size(list_size, distances.item_count())
-  }
-
+  Options { list_size }.check(distances.item_count())
   lists.find_lists(distances, distances, list_size)
+}
+
+// Applies one correction, whether or not it helps.
+pub fn correct(distances: Distances, method: Method, options: Options = Options {}) -> Correction
+    fails Problem {
+  claim succeeds == options.suits(distances.item_count())
+
+  options.check(distances.item_count())
+  correction.apply(method, distances, options)
 }

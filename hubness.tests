@@ -1,4 +1,4 @@
-import ./src/samples { on_line }
+import ./src/samples { noisy_pairs, on_line }
 
 test "a list needs at least one neighbor, and can't need more than there are" {
   distances = on_line([0.0, 1.0, 3.0])
@@ -6,4 +6,66 @@ test "a list needs at least one neighbor, and can't need more than there are" {
   expect neighbor_lists(distances, 0) fails :bad_list_size(0, 3)
   expect neighbor_lists(distances, 3) fails :bad_list_size(3, 3)
   expect neighbor_lists(on_line([]), 1) fails :bad_list_size(1, 0)
+}
+
+test "a neighborhood has the same limits as a list" {
+  distances = on_line([0.0, 1.0, 3.0])
+  size = each(-1, 0, 3)
+  expect correct(distances, :local_scaling, Options {
+    list_size: 1,
+    neighborhood: size,
+  }) fails :bad_neighborhood(size, 3)
+
+  expect correct(distances, :local_scaling, Options { list_size: size }) fails :bad_list_size(
+    size,
+    3,
+  )
+}
+
+test "each correction evens out a collection with many features" {
+  original = noisy_pairs(40, 1)
+  before = Imbalance.of(neighbor_lists(original, 5))
+  after = Imbalance.of(correct(original, each(Method.all), Options { list_size: 5 }).lists)
+  expect after.surplus < before.surplus
+}
+
+// The package stores each pair once, so a lopsided formula would only show when the items are
+// numbered the other way around.
+test "a corrected distance doesn't depend on which of its items comes first" (seed: u8) {
+  original = noisy_pairs(5, seed)
+  reversed = Distances.by(10, (a, b) => original.between(9 - a, 9 - b))
+  for method in Method.all {
+    forward = correct(original, method, Options { list_size: 2 }).distances
+    backward = correct(reversed, method, Options { list_size: 2 }).distances
+    for a in 0..10 {
+      for b in 0..10 {
+        expect forward.between(a, b) == backward.between(9 - b, 9 - a)
+      }
+    }
+  }
+}
+
+type Extreme = lowest | negative_zero | zero | tiniest | one | highest
+
+fn Extreme.value(self) -> F64 {
+  match self {
+    :lowest => -F64.max_value()
+    :negative_zero => -0.0
+    :zero => 0.0
+    :tiniest => F64.from_bits(1)
+    :one => 1.0
+    :highest => F64.max_value()
+  }
+}
+
+test "corrected distances are finite for any finite input" (
+  values: [Extreme; 10],
+  size_choice: u8,
+) {
+  original = Distances.by(5, (a, b) => values[b * (b - 1) / 2 + a].value())
+  options = Options { list_size: 4, neighborhood: 1 + Int(size_choice) % 4 }
+  for method in Method.all {
+    lists = correct(original, method, options).lists
+    expect lists.neighbors.flatten().all(neighbor => neighbor.distance.is_finite())
+  }
 }

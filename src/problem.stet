@@ -5,6 +5,7 @@ pub type Problem =
   | not_finite(from: Int, to: Int)
   | asymmetric(from: Int, to: Int)
   | bad_list_size(size: Int, item_count: Int)
+  | bad_neighborhood(size: Int, item_count: Int)
 
 pub Problem is Shown {
   fn text(self) -> Text {
@@ -15,6 +16,8 @@ pub Problem is Shown {
         "items {from} and {to} disagree about their distance (from_rows_averaged accepts that)"
       :bad_list_size(size, item_count) =>
         "list_size is {size}, but must be at least 1 and less than the item count, {item_count}"
+      :bad_neighborhood(size, item_count) =>
+        "neighborhood is {size}, but must be at least 1 and less than the item count, {item_count}"
     }
   }
 }

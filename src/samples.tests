@@ -1,5 +1,6 @@
 // Collections for the tests.
 
+import math
 import random
 import ./distances { Distances }
 
@@ -27,4 +28,27 @@ pub fn Sample.list_size(self) -> Int { 1 + Int(@size_choice) % (@item_count - 1)
 // Item 0 is at 1 from every other item, and they're at 2 from each other.
 pub fn star(item_count: Size) -> Distances {
   Distances.by(item_count, (a, _) => if a == 0 { 1.0 } else { 2.0 })
+}
+
+// The distances from one item to all the others.
+pub fn row_of(item: Int, distances: Distances) -> List<F64> {
+  others = List.filled_by(distances.item_count(), other => other).filter(other => other != item)
+  others.map(other => distances.between(item, other))
+}
+
+// Two items of each topic, side by side, in a space with enough dimensions to have hubs.
+pub fn noisy_pairs(topic_count: Size, seed: Int) -> Distances {
+  var rng = random.new(seed), points = List<List<F64>>()
+  for _ in 0..topic_count {
+    topic = List.filled_by(60, _ => rng.normal())
+    strength = 0.7 + 0.6 * rng.float()
+    for _ in 0..2 {
+      points.push(topic.map(x => strength * (x + 1.5 * rng.normal())))
+    }
+  }
+
+  Distances.by(
+    points.size,
+    (a, b) => math.sum_of_pairs(points[a], points[b], (x, y) => (x - y) * (x - y)).sqrt(),
+  )
 }

@@ -1,0 +1,24 @@
+// Applies any of the corrections to a collection.
+
+import ./distances { Distances }
+import ./lists { Lists, find_lists }
+import ./local_scaling { LocalScaling }
+import ./options { Options }
+
+pub type Method =
+  // By local spacing: how a pair's distance compares with what's usual around its two items.
+  | local_scaling
+
+pub data Correction { distances: Distances, lists: Lists }
+
+pub fn apply(method: Method, original: Distances, options: Options) -> Correction {
+  proved require options.suits(original.item_count())
+
+  neighborhood = options.neighborhood_among(original.item_count())
+  distances = match method {
+    :local_scaling =>
+      LocalScaling.fit(find_lists(original, original, neighborhood)).correct(original)
+  }
+
+  Correction { lists: find_lists(distances, original, options.list_size), distances }
+}
