@@ -3,11 +3,14 @@
 import ./distances { Distances }
 import ./lists { Lists, find_lists }
 import ./local_scaling { LocalScaling }
+import ./mutual_proximity { MutualProximity }
 import ./options { Options }
 
 pub type Method =
   // By local spacing: how a pair's distance compares with what's usual around its two items.
   | local_scaling
+  // By mutual rank: how highly each item of a pair ranks the other.
+  | mutual_proximity
 
 pub data Correction { distances: Distances, lists: Lists }
 
@@ -18,6 +21,7 @@ pub fn apply(method: Method, original: Distances, options: Options) -> Correctio
   distances = match method {
     :local_scaling =>
       LocalScaling.fit(find_lists(original, original, neighborhood)).correct(original)
+    :mutual_proximity => MutualProximity.fit(original).correct(original)
   }
 
   Correction { lists: find_lists(distances, original, options.list_size), distances }

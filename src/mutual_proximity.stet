@@ -1,0 +1,55 @@
+// The correction by mutual rank: mutual proximity (Schnitzer and others, 2012).
+//
+// Each item of a pair says what share of the other items are its partner or farther away. The
+// pair's proximity is the product of those shares, so it's high only if each ranks the other well.
+// Treating the two as independent spares a pass over every third item for each pair.
+
+import parallel
+import sorted/numbers
+import ./distances { Distances }
+
+// `rows[item]` has that item's distances to all the others, in ascending order.
+pub type MutualProximity { rows: List<List<F64>> }
+
+pub fn MutualProximity.fit(original: Distances) -> MutualProximity {
+  rows = parallel.filled_by(original.item_count(), item => {
+    var row = List.filled_by(original.item_count(), other => original.between(item, other))
+    row.swap_remove(item)
+    numbers.sort_floats(edit row)
+    row
+  })
+
+  MutualProximity { rows }
+}
+
+// `original` has to be the distances that this was fitted to.
+pub fn MutualProximity.correct(self, original: Distances) -> Distances {
+  require original.item_count() == @rows.size
+
+  // Searching one row at a time keeps it in the cache, where going pair by pair wouldn't.
+  farther = parallel.filled_by(@rows.size, item => {
+    List.filled_by(
+      @rows.size,
+      other => u32(count_farther(@rows[item], original.between(item, other))),
+    )
+  })
+
+  Distances.by(
+    @rows.size,
+    (a, b) => mutual_distance(farther[a][b], farther[b][a], @rows.size - 1),
+  ) catch _ {
+    panic("a mutual distance is always finite")
+  }
+}
+
+// Items that tie with `distance` aren't counted. If they were, an item that's equally far from
+// everything would rank all the others first, and become a hub.
+fn count_farther(sorted: [F64], distance: F64) -> Int {
+  sorted.size - sorted.partition_point(other => other <= distance)
+}
+
+// From 0, if each item is the other's nearest, to just under 1. Each has `other_count` other items,
+// and the 1 that's added is its partner.
+fn mutual_distance(farther_from_a: Int, farther_from_b: Int, other_count: Int) -> F64 {
+  1.0 - F64(farther_from_a + 1) * F64(farther_from_b + 1) / (F64(other_count) * F64(other_count))
+}

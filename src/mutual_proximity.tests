@@ -1,0 +1,39 @@
+import ./samples { Sample, on_line, row_of }
+
+fn corrected(original: Distances) -> Distances { MutualProximity.fit(original).correct(original) }
+
+test "a pair is near only if each item ranks the other well" {
+  distances = corrected(on_line([0.0, 1.0, 3.0, 7.0, 15.0]))
+  expect distances.between(0, 1) == 0.0     // First and first.
+  expect distances.between(1, 2) == 0.25    // Second and first.
+  expect distances.between(3, 4) == 0.75    // Last and first.
+  expect distances.between(0, 4) == 0.9375  // Last and last.
+}
+
+test "a specific match rises above a hub" {
+  // Item 0 is nearest to everything, but it ranks item 4 last. Items 3 and 4 are a match.
+  original = Distances.by(5, (a, b) => if a == 0 { F64(b) } else if a == 3 { 5.0 } else { 9.0 })
+  distances = corrected(original)
+  expect original.between(4, 0) < original.between(4, 3)
+  expect distances.between(4, 3) < distances.between(4, 0)
+}
+
+test "two items are each other's nearest" {
+  expect corrected(on_line([0.0, 8.0])).between(0, 1) == 0.0
+}
+
+test "it agrees with counting the farther items" (sample: Sample) {
+  original = sample.distances()
+  distances = corrected(original)
+  for b in 0..sample.item_count {
+    for a in 0..b {
+      distance = original.between(a, b)
+      shares = [a, b].map(item => {
+        F64(1 + row_of(item, original).count(other => other > distance))
+          / F64(sample.item_count - 1)
+      })
+
+      expect (distances.between(a, b) - (1.0 - shares[0] * shares[1])).abs() < 1e-12
+    }
+  }
+}
