@@ -3,6 +3,7 @@
 
 pub module
 
+import ./src/adjustment
 import ./src/correction
 import ./src/distances
 import ./src/imbalance
@@ -10,6 +11,7 @@ import ./src/lists
 import ./src/options
 import ./src/problem
 
+pub type Adjustment = adjustment.Adjustment
 pub type Correction = correction.Correction
 pub type Distances = distances.Distances
 pub type Imbalance = imbalance.Imbalance

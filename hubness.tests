@@ -60,12 +60,15 @@ fn Extreme.value(self) -> F64 {
 
 test "corrected distances are finite for any finite input" (
   values: [Extreme; 10],
+  query: [Extreme; 5],
   size_choice: u8,
 ) {
   original = Distances.by(5, (a, b) => values[b * (b - 1) / 2 + a].value())
   options = Options { list_size: 4, neighborhood: 1 + Int(size_choice) % 4 }
   for method in Method.all {
-    lists = correct(original, method, options).lists
-    expect lists.neighbors.flatten().all(neighbor => neighbor.distance.is_finite())
+    corrected = correct(original, method, options)
+    expect corrected.lists.neighbors.flatten().all(neighbor => neighbor.distance.is_finite())
+    ranked = corrected.adjustment.rerank(query.map(extreme => extreme.value()))
+    expect ranked.all(neighbor => neighbor.distance.is_finite())
   }
 }

@@ -1,5 +1,6 @@
 // Applies any of the corrections to a collection.
 
+import ./adjustment { Adjustment, Model }
 import ./distances { Distances }
 import ./lists { Lists, find_lists }
 import ./local_scaling { LocalScaling }
@@ -15,19 +16,33 @@ pub type Method =
   // By shared reciprocal neighbors: how many of those the two items have in common.
   | shared_reciprocal
 
-pub data Correction { distances: Distances, lists: Lists }
+pub data Correction { distances: Distances, lists: Lists, adjustment: Adjustment }
 
 pub fn apply(method: Method, original: Distances, options: Options) -> Correction {
   proved require options.suits(original.item_count())
 
-  neighborhood = options.neighborhood_among(original.item_count())
-  distances = match method {
-    :local_scaling =>
-      LocalScaling.fit(find_lists(original, original, neighborhood)).correct(original)
-    :mutual_proximity => MutualProximity.fit(original).correct(original)
-    :shared_reciprocal =>
-      SharedReciprocal.fit(find_lists(original, original, neighborhood)).correct()
+  (distances, model) = fit(method, original, options.neighborhood_among(original.item_count()))
+  Correction {
+    lists: find_lists(distances, original, options.list_size),
+    distances,
+    adjustment: adjustment.of_model(model),
   }
+}
 
-  Correction { lists: find_lists(distances, original, options.list_size), distances }
+// Returns the corrected distances, and what was learned in making them.
+fn fit(method: Method, original: Distances, neighborhood: Int) -> (Distances, Model) {
+  match method {
+    :local_scaling => {
+      model = LocalScaling.fit(find_lists(original, original, neighborhood))
+      (model.correct(original), :local_scaling(model))
+    }
+    :mutual_proximity => {
+      model = MutualProximity.fit(original)
+      (model.correct(original), :mutual_proximity(model))
+    }
+    :shared_reciprocal => {
+      model = SharedReciprocal.fit(find_lists(original, original, neighborhood))
+      (model.correct(), :shared_reciprocal(model))
+    }
+  }
 }

@@ -7,11 +7,16 @@
 import ./distances { Distances }
 import ./lists { Lists, Neighbor }
 
-pub type LocalScaling { spacings: List<F64> }
+pub type LocalScaling { neighborhood: Size, spacings: List<F64> }
 
 pub fn LocalScaling.fit(neighborhoods: Lists) -> LocalScaling {
-  LocalScaling { spacings: neighborhoods.neighbors.map(list => spacing(list)) }
+  LocalScaling {
+    neighborhood: neighborhoods.list_size,
+    spacings: neighborhoods.neighbors.map(list => spacing(list)),
+  }
 }
+
+pub fn LocalScaling.item_count(self) -> Size { @spacings.size }
 
 // `original` has to be the distances that this was fitted to.
 pub fn LocalScaling.correct(self, original: Distances) -> Distances {
@@ -23,6 +28,14 @@ pub fn LocalScaling.correct(self, original: Distances) -> Distances {
   ) catch _ {
     panic("a scaled distance is always finite")
   }
+}
+
+// The corrected distance from a query to each candidate. They come with the nearest first.
+pub fn LocalScaling.correct_query(self, candidates: [Neighbor]) -> List<F64> {
+  query_spacing = spacing(candidates.first_items(@neighborhood))
+  candidates.map(
+    candidate => scaled(candidate.original_distance, query_spacing, @spacings[candidate.item])
+  )
 }
 
 // `nearest` is in order, the nearest first.

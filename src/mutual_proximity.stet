@@ -7,6 +7,7 @@
 import parallel
 import sorted/numbers
 import ./distances { Distances }
+import ./lists { Neighbor }
 
 // `rows[item]` has that item's distances to all the others, in ascending order.
 pub type MutualProximity { rows: List<List<F64>> }
@@ -21,6 +22,8 @@ pub fn MutualProximity.fit(original: Distances) -> MutualProximity {
 
   MutualProximity { rows }
 }
+
+pub fn MutualProximity.item_count(self) -> Size { @rows.size }
 
 // `original` has to be the distances that this was fitted to.
 pub fn MutualProximity.correct(self, original: Distances) -> Distances {
@@ -40,6 +43,20 @@ pub fn MutualProximity.correct(self, original: Distances) -> Distances {
   ) catch _ {
     panic("a mutual distance is always finite")
   }
+}
+
+// The corrected distance from a query to each candidate. They come with the nearest first. It's
+// what the pair would get if the query joined the collection.
+pub fn MutualProximity.correct_query(self, candidates: [Neighbor]) -> List<F64> {
+  query_row = candidates.map(candidate => candidate.original_distance)
+  candidates.map(candidate => {
+    distance = candidate.original_distance
+    mutual_distance(
+      count_farther(query_row, distance),
+      count_farther(@rows[candidate.item], distance),
+      @rows.size,
+    )
+  })
 }
 
 // Items that tie with `distance` aren't counted. If they were, an item that's equally far from

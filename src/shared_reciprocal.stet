@@ -7,10 +7,17 @@
 
 import parallel
 import ./distances { Distances }
-import ./lists { Lists }
+import ./lists { Lists, Neighbor }
 
-// If a's circle has b, then b's has a.
-pub type SharedReciprocal { circles: List<List<Int>> }
+pub type SharedReciprocal {
+  neighborhood: Size,
+
+  // For each item, the distance to the farthest one in its neighborhood.
+  radii: List<F64>,
+
+  // If a's circle has b, then b's has a.
+  circles: List<List<Int>>,
+}
 
 pub fn SharedReciprocal.fit(neighborhoods: Lists) -> SharedReciprocal {
   lists = neighborhoods.items()
@@ -20,8 +27,12 @@ pub fn SharedReciprocal.fit(neighborhoods: Lists) -> SharedReciprocal {
     item => lists[item].filter(neighbor => sets[neighbor].has(item)) + [item],
   )
 
-  SharedReciprocal { circles }
+  neighborhood = neighborhoods.list_size
+  radii = neighborhoods.neighbors.map(list => list[neighborhood - 1].original_distance)
+  SharedReciprocal { neighborhood, radii, circles }
 }
+
+pub fn SharedReciprocal.item_count(self) -> Size { @circles.size }
 
 pub fn SharedReciprocal.correct(self) -> Distances {
   overlaps = parallel.map(@circles, circle => @overlaps_with(circle))
@@ -31,6 +42,28 @@ pub fn SharedReciprocal.correct(self) -> Distances {
   ) catch _ {
     panic("no circle is empty")
   }
+}
+
+// The corrected distance from a query to each candidate. They come with the nearest first.
+//
+// The query joins each neighborhood whose radius it's within, and pushes nobody out. So those grow
+// by one, and its own is one larger too. That gives a copy of an item the same circle as the item.
+pub fn SharedReciprocal.correct_query(self, candidates: [Neighbor]) -> List<F64> {
+  reciprocal = candidates.first_items(@neighborhood + 1)
+    .filter(candidate => candidate.original_distance <= @radii[candidate.item])
+    .map(candidate => candidate.item)
+
+  overlaps = @overlaps_with(reciprocal)
+  joined = Set.of(reciprocal)
+  candidates.map(candidate => {
+    // The query is always in its own circle, and in those of its reciprocal neighbors.
+    gained = Int(joined.has(candidate.item))
+    jaccard(
+      Int(overlaps[candidate.item]) + gained,
+      reciprocal.size + 1,
+      @circles[candidate.item].size + gained,
+    )
+  })
 }
 
 // For each item, how many of `members` are in its circle.

@@ -1,0 +1,60 @@
+import ./correction { Method }
+import ./distances { Distances }
+import ./options { Options }
+import ./samples { Sample, noisy_pairs, on_line, row_of }
+
+fn fitted(method: Method, distances: Distances, neighborhood: Int) -> Adjustment {
+  correction.apply(method, distances, Options { list_size: 1, neighborhood }).adjustment
+}
+
+fn scores(ranked: [Neighbor]) -> List<(Int, F64)> {
+  ranked.map(neighbor => (neighbor.item, neighbor.distance))
+}
+
+test "local scaling judges a query by its own spacing and each item's" {
+  // The items' spacings are 2, 1.5, 2.5 and 5. The query is at 4.75, so its spacing is 2.
+  ranked = fitted(:local_scaling, on_line([0.0, 1.0, 3.0, 7.0]), 2).rerank([4.75, 3.75, 1.75, 2.25])
+  expect scores(ranked) == [(3, -0.625), (2, -0.25), (1, 1.0), (0, 1.375)]
+  expect ranked[0].original_distance == 2.25
+}
+
+test "a query shares in the circles of its reciprocal neighbors" {
+  // The circles are {0, 1}, {0, 1, 2}, {1, 2, 3}, {2, 3} and {4}. The query is at 12, and items 3
+  // and 4 accept it, but item 2 doesn't.
+  adjustment = fitted(:shared_reciprocal, on_line([0.0, 3.0, 5.0, 9.0, 20.0]), 2)
+  expect scores(adjustment.rerank([12.0, 9.0, 7.0, 3.0, 8.0]))
+    == [(4, 1.0 - 2.0 / 3.0), (3, 0.5), (2, 0.8), (1, 1.0), (0, 1.0)]
+}
+
+test "mutual proximity gives a query what it would get in the collection" (sample: Sample) {
+  query = sample.item_count - 1
+  if query < 2 { return }
+  all = sample.distances()
+  joined = correction.apply(:mutual_proximity, all, Options { list_size: 1 }).distances
+  adjustment = fitted(:mutual_proximity, Distances.by(query, (a, b) => all.between(a, b)), 1)
+  for neighbor in adjustment.rerank(row_of(query, all)) {
+    expect neighbor.distance == joined.between(query, neighbor.item)
+  }
+}
+
+test "a copy of an item finds that item first" (seed: u8) {
+  distances = noisy_pairs(6, seed)
+  for method in Method.all {
+    adjustment = fitted(method, distances, 1 + Int(seed) % 11)
+    for item in 0..12 {
+      expect adjustment.rerank(List.filled_by(12, other => distances.between(item, other)))[0].item
+        == item
+    }
+  }
+}
+
+test "a query that ties with everything gets every item, in order" {
+  ranked = fitted(each(Method.all), on_line([1.0, 1.0, 1.0, 1.0]), 2).rerank([5.0, 5.0, 5.0, 5.0])
+  expect ranked.map(neighbor => neighbor.item) == [0, 1, 2, 3]
+}
+
+test "a query needs a finite distance to each item" {
+  adjustment = fitted(each(Method.all), on_line([0.0, 1.0, 3.0]), 1)
+  expect adjustment.rerank([1.0, 2.0]) fails :wrong_query_size(2, 3)
+  expect adjustment.rerank([1.0, F64.nan(), 2.0]) fails :query_not_finite(1)
+}
