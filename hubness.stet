@@ -4,6 +4,7 @@
 pub module
 
 import ./src/adjustment
+import ./src/comparison
 import ./src/correction
 import ./src/distances
 import ./src/imbalance
@@ -16,10 +17,33 @@ pub type Correction = correction.Correction
 pub type Distances = distances.Distances
 pub type Imbalance = imbalance.Imbalance
 pub type Lists = lists.Lists
+pub type Match = comparison.Match
 pub type Method = correction.Method
 pub type Neighbor = lists.Neighbor
 pub type Options = options.Options
+pub type Outcome = comparison.Outcome
 pub type Problem = problem.Problem
+pub type Report = comparison.Report
+
+// Measures the imbalance, tries every correction, and recommends one if any helps. A correction
+// helps if it reduces the imbalance without finding fewer of the known `matches`.
+pub fn analyze(
+  distances: Distances,
+  options: Options = Options {},
+  matches: Set<Match> = Set(),
+) -> Report fails Problem {
+  claim succeeds
+    == (options.suits(distances.item_count())
+      and every known in matches { known.suits(distances.item_count()) })
+  claim if succeeds { comparison.recommends_soundly(result, matches) }
+
+  options.check(distances.item_count())
+  for known in matches {
+    if not known.suits(distances.item_count()) { fail :bad_match(known.item, known.partner) }
+  }
+
+  comparison.compare(distances, options, matches)
+}
 
 // Finds each item's nearest neighbors, with no correction.
 pub fn neighbor_lists(distances: Distances, list_size: Int = 10) -> Lists fails Problem {

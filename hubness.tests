@@ -72,3 +72,17 @@ test "corrected distances are finite for any finite input" (
     expect ranked.all(neighbor => neighbor.distance.is_finite())
   }
 }
+
+test "a known match has to name two different items of the collection" {
+  (item, partner) = each((1, 1), (-1, 0), (3, 0), (0, -1), (0, 3))
+  expect analyze(on_line([0.0, 1.0, 3.0]), Options { list_size: 1 }, Set.of([
+    Match { item, partner },
+  ])) fails :bad_match(item, partner)
+}
+
+test "with the default options and no matches, the imbalance alone decides" {
+  report = analyze(noisy_pairs(30, 2))
+  expect report.best().lists.list_size == 10 and report.best().matches_found == 0
+  expect report.best().imbalance.surplus
+    == report.corrections.map(outcome => outcome.imbalance.surplus).min()
+}

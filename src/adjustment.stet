@@ -7,6 +7,7 @@ import ./problem { Problem }
 import ./shared_reciprocal { SharedReciprocal }
 
 pub type Model =
+  | uncorrected(item_count: Size)
   | local_scaling(LocalScaling)
   | mutual_proximity(MutualProximity)
   | shared_reciprocal(SharedReciprocal)
@@ -19,6 +20,7 @@ pub fn of_model(take model: Model) -> Adjustment { Adjustment { model } }
 
 pub fn Adjustment.item_count(self) -> Size {
   match @model {
+    :uncorrected(item_count) => item_count
     :local_scaling(model) => model.item_count()
     :mutual_proximity(model) => model.item_count()
     :shared_reciprocal(model) => model.item_count()
@@ -59,6 +61,7 @@ pub fn Adjustment.rerank(self, distances: [F64]) -> List<Neighbor> fails Problem
 
 fn Adjustment.correct_query(self, candidates: [Neighbor]) -> List<F64> {
   match @model {
+    :uncorrected(_) => candidates.map(candidate => candidate.original_distance)
     :local_scaling(model) => model.correct_query(candidates)
     :mutual_proximity(model) => model.correct_query(candidates)
     :shared_reciprocal(model) => model.correct_query(candidates)

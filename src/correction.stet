@@ -31,6 +31,8 @@ pub fn apply(method: Method, original: Distances, options: Options) -> Correctio
 
 // Returns the corrected distances, and what was learned in making them.
 fn fit(method: Method, original: Distances, neighborhood: Int) -> (Distances, Model) {
+  require 1 <= neighborhood < original.item_count()
+
   match method {
     :local_scaling => {
       model = LocalScaling.fit(find_lists(original, original, neighborhood))

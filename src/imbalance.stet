@@ -34,7 +34,7 @@ pub fn Imbalance.of(lists: Lists) -> Imbalance {
       and result.orphans.has(item) == (result.appearances[item] == 0)
   }
 
-  claim result.surplus == result.appearances.sum(count => max(count - lists.list_size, 0))
+  claim result.surplus == surplus_of(lists)
 
   fair_share = lists.list_size
   appearances = count_appearances(lists)
@@ -50,6 +50,11 @@ pub fn Imbalance.of(lists: Lists) -> Imbalance {
     skewness: skewness(appearances, fair_share),
     appearances,
   }
+}
+
+pub spec fn surplus_of(lists: Lists) -> Int {
+  range_list(0, lists.neighbors.size)
+    .sum(item => max(places_of(item, lists.neighbors) - lists.list_size, 0))
 }
 
 spec fn places_of(item: Int, lists: [List<Neighbor>]) -> Int {

@@ -22,7 +22,8 @@ pub spec fn has_no_repeats(list: [Neighbor]) -> Bool {
 
 // Lists the neighbors by their corrected distances, and settles ties by the original ones.
 pub fn find_lists(corrected: Distances, original: Distances, list_size: Int) -> Lists {
-  require corrected.item_count() == original.item_count(), 1 <= list_size < original.item_count()
+  require corrected.item_count() == original.item_count()
+  proved require 1 <= list_size < original.item_count()
 
   claim result.list_size == list_size and result.neighbors.size == original.item_count()
 
