@@ -13,6 +13,7 @@ import ./src/options
 import ./src/problem
 
 pub type Adjustment = adjustment.Adjustment
+pub type Candidate = adjustment.Candidate
 pub type Correction = correction.Correction
 pub type Distances = distances.Distances
 pub type Imbalance = imbalance.Imbalance

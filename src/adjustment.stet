@@ -16,6 +16,9 @@ pub type Model =
 // and queries don't change it.
 pub type Adjustment { model: Model }
 
+// An item, and a query's distance to it.
+pub data Candidate { item: Int, distance: F64 }
+
 pub fn of_model(take model: Model) -> Adjustment { Adjustment { model } }
 
 pub fn Adjustment.item_count(self) -> Size {
@@ -41,22 +44,63 @@ pub fn Adjustment.rerank(self, distances: [F64]) -> List<Neighbor> fails Problem
   }
 
   if distances.size != @item_count() { fail :wrong_query_size(distances.size, @item_count()) }
-  if distances.find_where(distance => not distance.is_finite()) is some(item) {
-    fail :query_not_finite(item)
-  }
-
-  var candidates = List.filled_by(distances.size, item => Neighbor {
+  @rerank_shortlist(List.filled_by(distances.size, item => Candidate {
     item,
     distance: distances[item],
-    original_distance: distances[item],
+  }))
+}
+
+// Ranks just some of the items, such as those that a search index returned, in any order. The
+// rest are taken to be farther from the query. If they are, and the shortlist is longer than a
+// neighborhood, each item gets the distance that `rerank` would give it.
+pub fn Adjustment.rerank_shortlist(self, shortlist: [Candidate]) -> List<Neighbor> fails Problem {
+  claim succeeds == is_valid(shortlist, @item_count())
+  claim if succeeds { result.size == shortlist.size and has_no_repeats(result) }
+  claim if succeeds {
+    every neighbor in result {
+      any given in shortlist {
+        neighbor.item == given.item and identical(neighbor.original_distance, given.distance)
+      }
+    }
+  }
+
+  check_shortlist(shortlist, @item_count())
+  if shortlist.is_empty() { return [] }
+
+  var candidates = shortlist.map(given => Neighbor {
+    item: given.item,
+    distance: given.distance,
+    original_distance: given.distance,
   })
 
-  candidates.sort_with(is_nearer)
+  candidates.sort_by(candidate => (candidate.distance, candidate.item))
   corrected = @correct_query(candidates)
   var ranked =
     List.filled_by(candidates.size, at => Neighbor { ..candidates[at], distance: corrected[at] })
   ranked.sort_with(is_nearer)
   ranked
+}
+
+spec fn is_valid(shortlist: [Candidate], item_count: Int) -> Bool {
+  shortlist.all_distinct(given => given.item)
+    and every given in shortlist { 0 <= given.item < item_count and given.distance.is_finite() }
+}
+
+fn check_shortlist(shortlist: [Candidate], item_count: Size) fails Problem {
+  claim succeeds == is_valid(shortlist, item_count)
+
+  var is_seen = List.filled(item_count, false)
+  for at, given in shortlist {
+    invariant is_valid(shortlist[..at], item_count)
+    invariant every item in 0..item_count {
+      is_seen[item] == any i in 0..at { shortlist[i].item == item }
+    }
+
+    if not (0 <= given.item < item_count) { fail :unknown_candidate(given.item) }
+    if is_seen[given.item] { fail :repeated_candidate(given.item) }
+    if not given.distance.is_finite() { fail :query_not_finite(given.item) }
+    is_seen[given.item] = true
+  }
 }
 
 fn Adjustment.correct_query(self, candidates: [Neighbor]) -> List<F64> {

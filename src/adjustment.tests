@@ -58,3 +58,43 @@ test "a query needs a finite distance to each item" {
   expect adjustment.rerank([1.0, 2.0]) fails :wrong_query_size(2, 3)
   expect adjustment.rerank([1.0, F64.nan(), 2.0]) fails :query_not_finite(1)
 }
+
+test "a shortlist of the nearest items gets the full query's distances" (seed: u8) {
+  all = noisy_pairs(8, seed)
+  query = row_of(15, all)
+  by_distance = List
+    .filled_by(15, item => Candidate { item, distance: query[item] })
+    .sorted_by(given => given.distance)
+  neighborhood = 1 + Int(seed) % 8
+  shortlist = by_distance[..=neighborhood].reversed()
+  for method in Method.all {
+    adjustment = fitted(method, Distances.by(15, (a, b) => all.between(a, b)), neighborhood)
+    expect adjustment.rerank_shortlist(shortlist) == adjustment.rerank(query)
+      .filter(neighbor => shortlist.any(given => given.item == neighbor.item))
+  }
+}
+
+test "a shortlist may be smaller than the neighborhood, or empty" {
+  adjustment = fitted(each(Method.all), on_line([0.0, 1.0, 3.0, 7.0]), 3)
+  expect adjustment.rerank_shortlist([]) == []
+  expect adjustment.rerank_shortlist([Candidate { item: 2, distance: 1.0 }])
+      .map(neighbor => neighbor.item)
+    == [2]
+}
+
+test "a shortlist names items of the collection, once each" {
+  adjustment = fitted(:local_scaling, on_line([0.0, 1.0, 3.0]), 1)
+  first = Candidate { item: 1, distance: 1.0 }
+  expect adjustment.rerank_shortlist([first, first]) fails :repeated_candidate(1)
+  item = each(-1, 3)
+  expect adjustment.rerank_shortlist([
+    first,
+    Candidate { item, distance: 1.0 },
+  ]) fails :unknown_candidate(item)
+}
+
+test "the order of a shortlist doesn't settle its ties" {
+  adjustment = fitted(each(Method.all), on_line([1.0, 1.0, 1.0, 1.0]), 1)
+  shortlist = List.filled_by(4, item => Candidate { item, distance: 0.0 })
+  expect adjustment.rerank_shortlist(shortlist.reversed()) == adjustment.rerank_shortlist(shortlist)
+}

@@ -46,13 +46,15 @@ pub fn MutualProximity.correct(self, original: Distances) -> Distances {
 }
 
 // The corrected distance from a query to each candidate. They come with the nearest first. It's
-// what the pair would get if the query joined the collection.
+// what the pair would get if the query joined the collection, taking any items that aren't
+// candidates to be farther from it.
 pub fn MutualProximity.correct_query(self, candidates: [Neighbor]) -> List<F64> {
   query_row = candidates.map(candidate => candidate.original_distance)
+  left_out = @rows.size - candidates.size
   candidates.map(candidate => {
     distance = candidate.original_distance
     mutual_distance(
-      count_farther(query_row, distance),
+      count_farther(query_row, distance) + left_out,
       count_farther(@rows[candidate.item], distance),
       @rows.size,
     )

@@ -9,6 +9,8 @@ pub type Problem =
   | bad_match(item: Int, partner: Int)
   | wrong_query_size(size: Int, item_count: Int)
   | query_not_finite(item: Int)
+  | unknown_candidate(item: Int)
+  | repeated_candidate(item: Int)
 
 pub Problem is Shown {
   fn text(self) -> Text {
@@ -25,6 +27,8 @@ pub Problem is Shown {
       :wrong_query_size(size, item_count) =>
         "the query has {size} distances, but needs {item_count}"
       :query_not_finite(item) => "the query's distance to item {item} isn't finite"
+      :unknown_candidate(item) => "the shortlist has item {item}, which isn't in the collection"
+      :repeated_candidate(item) => "the shortlist has item {item} more than once"
     }
   }
 }
