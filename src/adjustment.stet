@@ -1,5 +1,7 @@
 // Reranks later queries by what a correction learned from the collection.
 
+import bytes { Bytes }
+import json { Json }
 import ./lists { Neighbor, has_no_repeats, is_nearer }
 import ./local_scaling { LocalScaling }
 import ./mutual_proximity { MutualProximity }
@@ -13,8 +15,10 @@ pub type Model =
   | shared_reciprocal(SharedReciprocal)
 
 // A correction that's fitted to a collection. It doesn't need the collection's distances any more,
-// and queries don't change it.
+// and queries don't change it. It can be saved as JSON or as bytes.
 pub type Adjustment { model: Model }
+
+pub Adjustment is Json, Bytes
 
 // An item, and a query's distance to it.
 pub data Candidate { item: Int, distance: F64 }
@@ -89,17 +93,17 @@ spec fn is_valid(shortlist: [Candidate], item_count: Int) -> Bool {
 fn check_shortlist(shortlist: [Candidate], item_count: Size) fails Problem {
   claim succeeds == is_valid(shortlist, item_count)
 
-  var is_seen = List.filled(item_count, false)
+  var seen = Set<Int>()
   for at, given in shortlist {
     invariant is_valid(shortlist[..at], item_count)
     invariant every item in 0..item_count {
-      is_seen[item] == any i in 0..at { shortlist[i].item == item }
+      seen.has(item) == any i in 0..at { shortlist[i].item == item }
     }
 
     if not (0 <= given.item < item_count) { fail :unknown_candidate(given.item) }
-    if is_seen[given.item] { fail :repeated_candidate(given.item) }
+    if seen.has(given.item) { fail :repeated_candidate(given.item) }
     if not given.distance.is_finite() { fail :query_not_finite(given.item) }
-    is_seen[given.item] = true
+    seen.add(given.item)
   }
 }
 

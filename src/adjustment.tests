@@ -1,3 +1,5 @@
+import bytes
+import json
 import ./correction { Method }
 import ./distances { Distances }
 import ./options { Options }
@@ -97,4 +99,30 @@ test "the order of a shortlist doesn't settle its ties" {
   adjustment = fitted(each(Method.all), on_line([1.0, 1.0, 1.0, 1.0]), 1)
   shortlist = List.filled_by(4, item => Candidate { item, distance: 0.0 })
   expect adjustment.rerank_shortlist(shortlist.reversed()) == adjustment.rerank_shortlist(shortlist)
+}
+
+test "a saved adjustment reranks as it did before" {
+  all = noisy_pairs(6, 3)
+  adjustment = fitted(each(Method.all), Distances.by(11, (a, b) => all.between(a, b)), 4)
+  query = row_of(11, all)
+  expect json.decode<Adjustment>(json.encode(adjustment)).rerank(query) == adjustment.rerank(query)
+  from_bytes = bytes.try_decode<Adjustment>(bytes.encode(adjustment)) else panic("unreadable")
+  expect from_bytes.rerank(query) == adjustment.rerank(query)
+}
+
+fn is_readable(model: Str) -> Bool {
+  json.try_decode<Adjustment>("\{\"model\":{model}}") is not none
+}
+
+test "a saved adjustment whose parts don't fit together is refused" {
+  scaling = `{"local_scaling":{"neighborhood":1,"spacings":[2,2]}}`
+  expect is_readable(scaling) and not is_readable(scaling.replace(":1", ":0"))
+
+  proximity = `{"mutual_proximity":{"rows":[[2],[2]]}}`
+  expect is_readable(proximity) and not is_readable(proximity.replace("[2]]", "[]]"))
+
+  reciprocal = `{"shared_reciprocal":{"neighborhood":1,"radii":[2,2],"circles":[[1,0],[0,1]]}}`
+  expect is_readable(reciprocal)
+  expect not is_readable(reciprocal.replace("[2,2]", "[2]"))
+  expect not is_readable(reciprocal.replace("[0,1]", "[0,2]"))
 }

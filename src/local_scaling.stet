@@ -4,10 +4,15 @@
 // distance exceeds the spacing of its two items, so being near a hub counts for little. The older
 // forms divide by the spacing, which would put a clump of duplicates infinitely far from the rest.
 
+import bytes { Bytes }
+import json { Json }
 import ./distances { Distances }
 import ./lists { Lists, Neighbor }
 
 pub type LocalScaling { neighborhood: Size, spacings: List<F64> }
+  where 1 <= neighborhood < spacings.size
+
+pub LocalScaling is Json, Bytes
 
 pub fn LocalScaling.fit(neighborhoods: Lists) -> LocalScaling {
   LocalScaling {

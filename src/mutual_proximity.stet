@@ -4,13 +4,17 @@
 // pair's proximity is the product of those shares, so it's high only if each ranks the other well.
 // Treating the two as independent spares a pass over every third item for each pair.
 
+import bytes { Bytes }
+import json { Json }
 import parallel
 import sorted/numbers
 import ./distances { Distances }
 import ./lists { Neighbor }
 
 // `rows[item]` has that item's distances to all the others, in ascending order.
-pub type MutualProximity { rows: List<List<F64>> }
+pub type MutualProximity { rows: List<List<F64>> } where rows.all(row => row.size == rows.size - 1)
+
+pub MutualProximity is Json, Bytes
 
 pub fn MutualProximity.fit(original: Distances) -> MutualProximity {
   rows = parallel.filled_by(original.item_count(), item => {

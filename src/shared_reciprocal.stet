@@ -5,6 +5,8 @@
 // itself and its reciprocal neighbors. A hub returns few of the listings that it gets, so its
 // circle is no larger than any other can be. A pair is judged by how much their circles overlap.
 
+import bytes { Bytes }
+import json { Json }
 import parallel
 import ./distances { Distances }
 import ./lists { Lists, Neighbor }
@@ -18,6 +20,11 @@ pub type SharedReciprocal {
   // If a's circle has b, then b's has a.
   circles: List<List<Int>>,
 }
+  where 1 <= neighborhood < circles.size
+    and radii.size == circles.size
+    and circles.all(circle => circle.all(member => 0 <= member < circles.size))
+
+pub SharedReciprocal is Json, Bytes
 
 pub fn SharedReciprocal.fit(neighborhoods: Lists) -> SharedReciprocal {
   lists = neighborhoods.items()
