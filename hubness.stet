@@ -37,6 +37,7 @@ pub fn analyze(
     == (options.suits(distances.item_count())
       and every known in matches { known.suits(distances.item_count()) })
   claim if succeeds { comparison.recommends_soundly(result, matches) }
+  claim if succeeds { lists.are_nearest(result.original.lists, distances) }
 
   options.check(distances.item_count())
   for known in matches {
@@ -49,6 +50,9 @@ pub fn analyze(
 // Finds each item's nearest neighbors, with no correction.
 pub fn neighbor_lists(distances: Distances, list_size: Int = 10) -> Lists fails Problem {
   claim succeeds == (1 <= list_size < distances.item_count())
+  claim if succeeds {
+    result.list_size == list_size and lists.are_nearest(result, distances)
+  }
 
   Options { list_size }.check(distances.item_count())
   lists.find_lists(distances, distances, list_size)
@@ -58,6 +62,7 @@ pub fn neighbor_lists(distances: Distances, list_size: Int = 10) -> Lists fails 
 pub fn correct(distances: Distances, method: Method, options: Options = Options {}) -> Correction
     fails Problem {
   claim succeeds == options.suits(distances.item_count())
+  claim if succeeds { lists.are_nearest(result.lists, result.distances) }
 
   options.check(distances.item_count())
   correction.apply(method, distances, options)

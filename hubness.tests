@@ -1,4 +1,4 @@
-import ./src/samples { noisy_pairs, on_line }
+import ./src/samples { Sample, noisy_pairs, on_line }
 
 test "a list needs at least one neighbor, and can't need more than there are" {
   distances = on_line([0.0, 1.0, 3.0])
@@ -85,4 +85,27 @@ test "with the default options and no matches, the imbalance alone decides" {
   expect report.best().lists.list_size == 10 and report.best().matches_found == 0
   expect report.best().imbalance.surplus
     == report.corrections.map(outcome => outcome.imbalance.surplus).min()
+}
+
+test "a report has what each correction gives by itself" (sample: Sample) {
+  distances = sample.distances()
+  options = Options { list_size: sample.list_size() }
+  report = analyze(distances, options)
+  expect report.original.imbalance.appearances
+    == Imbalance.of(neighbor_lists(distances, options.list_size)).appearances
+  query = List.filled_by(sample.item_count, item => distances.between(0, item))
+  for at, method in Method.all {
+    alone = correct(distances, method, options)
+    outcome = report.corrections[at]
+    expect outcome.lists.neighbors == alone.lists.neighbors
+    expect outcome.imbalance.appearances == Imbalance.of(alone.lists).appearances
+    expect outcome.adjustment.rerank(query) == alone.adjustment.rerank(query)
+  }
+}
+
+test "the default neighborhood is twice the list size, or all the other items" {
+  (list_size, neighborhood) = each((2, 4), (6, 9))
+  distances = noisy_pairs(5, 1)
+  expect correct(distances, :local_scaling, Options { list_size }).lists.neighbors
+    == correct(distances, :local_scaling, Options { list_size, neighborhood }).lists.neighbors
 }

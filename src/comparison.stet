@@ -4,7 +4,7 @@ import ./adjustment { Adjustment }
 import ./correction { Correction, Method }
 import ./distances { Distances }
 import ./imbalance { Imbalance, surplus_of }
-import ./lists { Lists, find_lists }
+import ./lists { Lists, are_nearest, find_lists }
 import ./options { Options }
 
 // Says that `partner` belongs in `item`'s list. To expect the reverse too, add a second Match.
@@ -67,6 +67,7 @@ pub fn compare(distances: Distances, options: Options, matches: Set<Match>) -> R
 
   claim recommends_soundly(result, matches)
   claim identical(result.original.lists, find_lists(distances, distances, options.list_size))
+  claim are_nearest(result.original.lists, distances)
 
   original = assess(
     none,

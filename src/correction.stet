@@ -2,7 +2,7 @@
 
 import ./adjustment { Adjustment, Model }
 import ./distances { Distances }
-import ./lists { Lists, find_lists }
+import ./lists { Lists, are_nearest, find_lists }
 import ./local_scaling { LocalScaling }
 import ./mutual_proximity { MutualProximity }
 import ./options { Options }
@@ -20,6 +20,8 @@ pub data Correction { distances: Distances, lists: Lists, adjustment: Adjustment
 
 pub fn apply(method: Method, original: Distances, options: Options) -> Correction {
   proved require options.suits(original.item_count())
+
+  claim result.lists.list_size == options.list_size and are_nearest(result.lists, result.distances)
 
   (distances, model) = fit(method, original, options.neighborhood_among(original.item_count()))
   Correction {

@@ -9,6 +9,9 @@ import ./problem { Problem }
 // Each pair is stored once, in the row of its later item, so its two directions can't differ.
 pub type Distances { triangle: List<List<F64>> }
   claim every item, row in @triangle { row.size == item }
+  claim every row in @triangle {
+    every distance in row { distance.is_finite() }
+  }
 
 // Calls `measure(a, b)` once for each pair with a < b, on several threads.
 pub fn Distances.by(item_count: Size, measure: pure fn(Int, Int) -> F64) -> Distances
@@ -57,6 +60,8 @@ pub fn Distances.item_count(self) -> Size { @triangle.size }
 // The distance between two items, in either order. An item is at 0 from itself.
 pub fn Distances.between(self, a: Int, b: Int) -> F64 {
   require 0 <= a < @item_count(), 0 <= b < @item_count()
+
+  claim result.is_finite()
 
   if a == b { 0.0 } else { @triangle[max(a, b)][min(a, b)] }
 }

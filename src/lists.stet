@@ -20,12 +20,47 @@ pub spec fn has_no_repeats(list: [Neighbor]) -> Bool {
   list.all_distinct(neighbor => neighbor.item)
 }
 
+pub spec fn are_nearest(lists: Lists, distances: Distances) -> Bool {
+  lists.neighbors.size == distances.item_count()
+    and every owner, list in lists.neighbors { holds_nearest(list, owner, distances) }
+}
+
+// The list gives the true distances, in order, and leaves out no item that's nearer than one in it.
+spec fn holds_nearest(list: [Neighbor], owner: Int, distances: Distances) -> Bool {
+  is_in_order(list)
+    and every neighbor in list {
+      0 <= neighbor.item < distances.item_count()
+        and neighbor.distance == distances.between(owner, neighbor.item)
+    }
+    and every item in 0..distances.item_count() {
+      item == owner or is_listed_or_no_nearer(item, distances.between(owner, item), list)
+    }
+}
+
+spec fn is_in_order(list: [Neighbor]) -> Bool {
+  every j in 0..list.size {
+    every i in 0..j { list[i].distance <= list[j].distance }
+  }
+}
+
+spec fn is_listed_or_no_nearer(item: Int, distance: F64, list: [Neighbor]) -> Bool {
+  (any neighbor in list { neighbor.item == item })
+    or every neighbor in list { neighbor.distance <= distance }
+}
+
+spec fn are_finite(list: [Neighbor]) -> Bool {
+  every neighbor in list {
+    neighbor.distance.is_finite() and neighbor.original_distance.is_finite()
+  }
+}
+
 // Lists the neighbors by their corrected distances, and settles ties by the original ones.
 pub fn find_lists(corrected: Distances, original: Distances, list_size: Int) -> Lists {
   require corrected.item_count() == original.item_count()
   proved require 1 <= list_size < original.item_count()
 
   claim result.list_size == list_size and result.neighbors.size == original.item_count()
+  claim are_nearest(result, corrected)
 
   neighbors = parallel.filled_by(
     original.item_count(),
@@ -45,6 +80,14 @@ fn others(owner: Int, corrected: Distances, original: Distances) -> List<Neighbo
     0 <= other.item < original.item_count() and other.item != owner
   }
 
+  claim are_finite(result)
+  claim every other in result { other.distance == corrected.between(owner, other.item) }
+  claim every item in 0..original.item_count() {
+    item == owner
+      or result[if item > owner { item - owner - 1 } else { item + result.size - owner }].item
+        == item
+  }
+
   later_count = original.item_count() - 1 - owner
   List.filled_by(original.item_count() - 1, at => {
     item = if at < later_count { owner + 1 + at } else { at - later_count }
@@ -59,6 +102,7 @@ fn others(owner: Int, corrected: Distances, original: Distances) -> List<Neighbo
 // Returns the `count` nearest candidates in order. Those that tie stay in the order given.
 fn nearest(candidates: [Neighbor], count: Size) -> List<Neighbor> {
   require 1 <= count <= candidates.size
+  proved require are_finite(candidates)
 
   claim result.size == count
   claim every neighbor in result {
@@ -66,6 +110,10 @@ fn nearest(candidates: [Neighbor], count: Size) -> List<Neighbor> {
   }
 
   claim if has_no_repeats(candidates) { has_no_repeats(result) }
+  claim is_in_order(result)
+  claim every candidate in candidates {
+    is_listed_or_no_nearer(candidate.item, candidate.distance, result)
+  }
 
   // Candidates gather in `best`, which is cut back whenever it has doubled. Most of them are no
   // nearer than the last one to survive a cut, and cost a single comparison.
@@ -77,6 +125,15 @@ fn nearest(candidates: [Neighbor], count: Size) -> List<Neighbor> {
     }
 
     invariant if has_no_repeats(candidates) { has_no_repeats(best) }
+    invariant are_finite(best)
+    invariant if cutoff is some(last) {
+      last.distance.is_finite() and every kept in best { kept.distance <= last.distance }
+    }
+
+    invariant every i in 0..at {
+      (any kept in best { identical(kept, candidates[i]) })
+        or (cutoff is some(last) and last.distance <= candidates[i].distance)
+    }
 
     if cutoff is some(last) and not is_nearer(candidate, last) { continue }
     best.push(candidate)
@@ -91,6 +148,14 @@ fn nearest(candidates: [Neighbor], count: Size) -> List<Neighbor> {
 }
 
 fn keep_nearest(edit neighbors: List<Neighbor>, count: Size) {
+  proved require are_finite(neighbors)
+
+  claim is_in_order(neighbors)
+  claim every before in old neighbors {
+    (any kept in neighbors { identical(kept, before) })
+      or every kept in neighbors { kept.distance <= before.distance }
+  }
+
   neighbors.sort_with(is_nearer)
   neighbors.truncate(count)
 }
