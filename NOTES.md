@@ -19,3 +19,15 @@
 5. A correction is recommended only if it reduces the imbalance without finding fewer of the known
    matches.
 6. Reranking a query only reorders its candidates. None is lost, repeated or made up.
+
+## Other rules
+- Equal corrected distances are ordered by the original ones. If those tie too, a list takes the
+  items that follow its own, wrapping around, so that ties don't make hubs of the first items. A
+  query takes the lower item number.
+- A known match has a direction: it's found if the partner is in the item's list.
+- Of the corrections that help, the one that finds the most matches is recommended. A tie goes to
+  the smaller surplus, and then to the earlier method in the README's table.
+- Mutual proximity uses all of an item's distances, so `neighborhood` doesn't affect it.
+- An adjustment is for the collection that it was fitted to. If that changes, fit a new one.
+- A saved adjustment whose parts don't fit together is refused. It has no checksum, so a changed
+  number may go unnoticed.

@@ -109,3 +109,19 @@ test "the default neighborhood is twice the list size, or all the other items" {
   expect correct(distances, :local_scaling, Options { list_size }).lists.neighbors
     == correct(distances, :local_scaling, Options { list_size, neighborhood }).lists.neighbors
 }
+
+test "the README's example" {
+  distances = Distances.from_rows([
+    [0.0, 1.0, 2.0, 3.0, 4.0],
+    [1.0, 0.0, 9.0, 9.0, 9.0],
+    [2.0, 9.0, 0.0, 9.0, 9.0],
+    [3.0, 9.0, 9.0, 0.0, 5.0],
+    [4.0, 9.0, 9.0, 5.0, 0.0],
+  ])
+
+  report = analyze(distances, Options { list_size: 1 }, Set.of([Match { item: 4, partner: 3 }]))
+  expect report.original.imbalance.hubs == [0] and report.original.imbalance.orphans == [2, 3, 4]
+  expect report.best().method == :mutual_proximity
+  expect report.best().lists.items() == [[1], [0], [0], [4], [3]]
+  expect report.best().adjustment.rerank([3.5, 9.0, 9.0, 6.0, 4.0])[0].item == 4
+}
