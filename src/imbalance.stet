@@ -34,6 +34,7 @@ pub fn Imbalance.of(lists: Lists) -> Imbalance {
       and result.orphans.has(item) == (result.appearances[item] == 0)
   }
 
+  claim every item in result.hubs + result.orphans { 0 <= item < lists.neighbors.size }
   claim result.surplus == surplus_of(lists)
 
   fair_share = lists.list_size
