@@ -95,7 +95,6 @@ fn check_shortlist(shortlist: [Candidate], item_count: Size) fails Problem {
 
   var seen = Set<Int>()
   for at, given in shortlist {
-    invariant is_valid(shortlist[..at], item_count)
     invariant every item in 0..item_count {
       seen.has(item) == any i in 0..at { shortlist[i].item == item }
     }

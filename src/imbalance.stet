@@ -69,6 +69,7 @@ fn count_appearances(lists: Lists) -> List<Int> {
 
   var appearances = List.filled(lists.neighbors.size, 0)
   for owner, list in lists.neighbors {
+    // Each place in the lists so far has been counted once.
     invariant appearances.sum() == lists.neighbors[..owner].sum(done => done.size)
     invariant every item, count in appearances {
       count == places_of(item, lists.neighbors[..owner])

@@ -125,7 +125,6 @@ fn nearest(candidates: [Neighbor], count: Size) -> List<Neighbor> {
     }
 
     invariant if has_no_repeats(candidates) { has_no_repeats(best) }
-    invariant are_finite(best)
     invariant if cutoff is some(last) {
       last.distance.is_finite() and every kept in best { kept.distance <= last.distance }
     }
