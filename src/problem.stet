@@ -23,7 +23,8 @@ pub Problem is Shown {
         "list_size is {size}, but must be at least 1 and less than the item count, {item_count}"
       :bad_neighborhood(size, item_count) =>
         "neighborhood is {size}, but must be at least 1 and less than the item count, {item_count}"
-      :bad_match(item, partner) => "the match of {item} with {partner} isn't of two different items"
+      :bad_match(item, partner) =>
+        "the match of {item} with {partner} isn't of two different items in the collection"
       :wrong_query_size(size, item_count) =>
         "the query has {size} distances, but needs {item_count}"
       :query_not_finite(item) => "the query's distance to item {item} isn't finite"
