@@ -24,6 +24,9 @@
 - Equal corrected distances are ordered by the original ones. If those tie too, a list takes the
   items that follow its own, wrapping around, so that ties don't make hubs of the first items. A
   query takes the lower item number.
+- Rounding doesn't break a tie in a correction's formula. In local scaling that has a limit: it
+  holds for distances that are whole numbers from minus to plus a billion, or halves, quarters and
+  so on of those. Others, such as 0.1, are rounded as they're added, and the last digit may decide.
 - A known match has a direction: it's found if the partner is in the item's list.
 - Of the corrections that help, the one that finds the most matches is recommended. A tie goes to
   the smaller surplus, and then to the earlier method in the README's table.

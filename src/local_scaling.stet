@@ -27,19 +27,25 @@ pub fn LocalScaling.item_count(self) -> Size { @spacings.size }
 pub fn LocalScaling.correct(self, original: Distances) -> Distances {
   require original.item_count() == @spacings.size
 
-  Distances.by(
-    @spacings.size,
-    (a, b) => scaled(original.between(a, b), @spacings[a], @spacings[b]),
-  ) catch _ {
+  // Going by the spacings' sizes keeps the rounding from depending on how the items are numbered.
+  Distances.by(@spacings.size, (a, b) => {
+    @scaled(
+      original.between(a, b),
+      max(@spacings[a], @spacings[b]),
+      min(@spacings[a], @spacings[b]),
+    )
+  }) catch _ {
     panic("a scaled distance is always finite")
   }
 }
 
 // The corrected distance from a query to each candidate. They come with the nearest first.
 pub fn LocalScaling.correct_query(self, candidates: [Neighbor]) -> List<F64> {
+  // A short shortlist's spacing may not give an exact total, so it comes last, where it can't break
+  // a tie.
   query_spacing = spacing(candidates.first_items(@neighborhood))
   candidates.map(
-    candidate => scaled(candidate.original_distance, query_spacing, @spacings[candidate.item])
+    candidate => @scaled(candidate.original_distance, @spacings[candidate.item], query_spacing)
   )
 }
 
@@ -47,12 +53,32 @@ pub fn LocalScaling.correct_query(self, candidates: [Neighbor]) -> List<F64> {
 fn spacing(nearest: [Neighbor]) -> F64 {
   require nearest.size > 0
 
+  // Dividing last rounds only once, which `total_of` relies on. But the sum may overflow.
+  total = nearest.sum(neighbor => neighbor.original_distance)
+  mean = if total.is_finite() {
+    total / F64(nearest.size)
+  } else {
+    nearest.sum(neighbor => neighbor.original_distance / F64(nearest.size))
+  }
+
   // Rounding can carry a mean just past the largest of its terms, and so out of F64's range.
-  mean = nearest.sum(neighbor => neighbor.original_distance / F64(nearest.size))
   mean.clamp(nearest[0].original_distance, nearest[nearest.size - 1].original_distance)
 }
 
 // Half of the distance's excess over the mean of the two spacings. The whole could overflow.
-fn scaled(distance: F64, spacing_a: F64, spacing_b: F64) -> F64 {
-  distance / 2.0 - (spacing_a / 4.0 + spacing_b / 4.0)
+fn LocalScaling.scaled(self, distance: F64, first_spacing: F64, second_spacing: F64) -> F64 {
+  // A spacing such as 10/3 has been rounded, so this works with totals and divides last. For whole
+  // numbers nothing else rounds, and so pairs that tie by the formula get the same distance.
+  size = F64(@neighborhood)
+  excess = 2.0 * size * distance - total_of(first_spacing, size) - total_of(second_spacing, size)
+  if excess.is_finite() { return excess / (4.0 * size) }
+  distance / 2.0 - (first_spacing / 4.0 + second_spacing / 4.0)
+}
+
+// Returns the sum that `mean` came from, exactly if that had at most 50 significant bits.
+fn total_of(mean: F64, size: F64) -> F64 {
+  // The product can be off in its last two bits, as 1/49 * 49 is, so three are rounded away.
+  product = mean * size
+  rounded = F64.from_bits((product.bits() +% 4) & ~7)
+  if rounded / size == mean { rounded } else { product }
 }

@@ -1,4 +1,5 @@
-import ./samples { Sample, on_line, row_of }
+import ./lists { find_lists }
+import ./samples { Sample, lists_by, on_line, row_of }
 
 fn corrected(original: Distances) -> Distances { MutualProximity.fit(original).correct(original) }
 
@@ -36,4 +37,15 @@ test "it agrees with counting the farther items" (sample: Sample) {
       expect (distances.between(a, b) - (1.0 - shares[0] * shares[1])).abs() < 1e-12
     }
   }
+}
+
+test "the lists are those that exact arithmetic gives" (sample: Sample) {
+  original = sample.distances()
+  expect find_lists(corrected(original), original, sample.item_count - 1).items()
+    == lists_by(original, sample.item_count - 1, (a, b) => {
+      counts = [a, b].map(
+        item => 1 + row_of(item, original).count(other => other > original.between(a, b))
+      )
+      0 - counts[0] * counts[1]
+    })
 }

@@ -52,3 +52,21 @@ pub fn noisy_pairs(topic_count: Size, seed: Int) -> Distances {
     (a, b) => math.sum_of_pairs(points[a], points[b], (x, y) => (x - y) * (x - y)).sqrt(),
   )
 }
+
+// What each list should be if its items are ordered by `score`, which has no rounding in it. Ties
+// go to the original distance, and then to the item that follows the list's own.
+pub fn lists_by(
+  original: Distances,
+  list_size: Int,
+  score: fn(Int, Int) -> Int,
+) -> List<List<Int>> {
+  items = List.filled_by(original.item_count(), item => item)
+  items.map(owner => {
+    var others = items.filter(item => item != owner)
+    others.sort_by(item => {
+      (score(owner, item), original.between(owner, item), (item - owner).floor_mod(items.size))
+    })
+
+    copy others[..list_size]
+  })
+}
