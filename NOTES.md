@@ -32,5 +32,7 @@
   the smaller surplus, and then to the earlier method in the README's table.
 - Mutual proximity uses all of an item's distances, so `neighborhood` doesn't affect it.
 - An adjustment is for the collection that it was fitted to. If that changes, fit a new one.
-- A saved adjustment whose parts don't fit together is refused. It has no checksum, so a changed
+- A saved adjustment whose parts don't fit together is refused: sizes that disagree, a number that
+  isn't finite, a row of distances that's out of order, or a circle of reciprocal neighbors that
+  lacks its own item, repeats one, is too large or isn't returned. It has no checksum, so a changed
   number may go unnoticed.

@@ -1,4 +1,5 @@
 import bytes
+import codec
 import json
 import ./correction { Method }
 import ./distances { Distances }
@@ -125,4 +126,89 @@ test "a saved adjustment whose parts don't fit together is refused" {
   expect is_readable(reciprocal)
   expect not is_readable(reciprocal.replace("[2,2]", "[2]"))
   expect not is_readable(reciprocal.replace("[0,1]", "[0,2]"))
+}
+
+test "a saved adjustment with a number that isn't finite is refused" {
+  model = each(
+    `{"local_scaling":{"neighborhood":1,"spacings":[X,2,2]}}`,
+    `{"mutual_proximity":{"rows":[[X],[2]]}}`,
+    `{"shared_reciprocal":{"neighborhood":1,"radii":[2,X],"circles":[[1,0],[0,1]]}}`,
+  )
+
+  expect is_readable(model.replace("X", "2"))
+  expect not is_readable(model.replace("X", each(`"NaN"`, `"Infinity"`, `"-Infinity"`)))
+}
+
+fn reads_rows(rows: Str) -> Bool {
+  is_readable(`{"mutual_proximity":{"rows":X}}`.replace("X", rows))
+}
+
+test reads_rows {
+  "[[1,3],[1,2],[2,3]]" => true
+  "[[1,1],[1,1],[1,1]]" => true
+  "[[1,3],[1,2],[3,2]]" => false  // The last row is out of order.
+  "[[]]"                => false
+  "[]"                  => false
+}
+
+fn reads_circles(circles: Str) -> Bool {
+  is_readable(
+    `{"shared_reciprocal":{"neighborhood":1,"radii":[5,5,5],"circles":X}}`.replace("X", circles)
+  )
+}
+
+test reads_circles {
+  "[[1,0],[0,1],[2]]"     => true
+  "[[2,2,2],[1],[]]"      => false  // This once put item 2 at -Infinity.
+  "[[1,0],[0,1],[]]"      => false  // A circle is empty.
+  "[[1],[0],[2]]"         => false  // Two lack their own items.
+  "[[0,0],[1],[2]]"       => false  // One has an item twice.
+  "[[1,0],[1],[2]]"       => false  // Item 1 doesn't return the listing.
+  "[[1,2,0],[0,1],[0,2]]" => false  // Item 0 has more neighbors than a neighborhood holds.
+}
+
+test "every adjustment that's fitted can be read back" (sample: Sample) {
+  for method in Method.all {
+    adjustment = fitted(method, sample.distances(), sample.list_size())
+    expect json.try_decode<Adjustment>(json.encode(adjustment)) == adjustment
+    expect bytes.try_decode<Adjustment>(bytes.encode(adjustment)) == adjustment
+  }
+}
+
+// The first release wrote these, for the same collection.
+table saved_as_json(method: Method) -> Str {
+  :local_scaling     => `{"model":{"local_scaling":{"neighborhood":2,"spacings":[2,1.5,2.5,5]}}}`
+  :mutual_proximity  => `{"model":{"mutual_proximity":{"rows":[[1,3,7],[1,2,6],[2,3,4],[4,6,7]]}}}`
+  :shared_reciprocal => `{"model":{"shared_reciprocal":{"neighborhood":2,"radii":[3,2,3,6],"circles":[[1,2,0],[0,2,1],[1,0,2],[3]]}}}`
+}
+
+const circles_saved_as_hex = "81d1d6c12fda831167ceb72aff02f104"
+  + "0000000000000840000000000000004000000000000008400000000000001840"
+  + "644301020043000201430100024103"
+
+test "what the first release saved is still read" {
+  distances = on_line([0.0, 1.0, 3.0, 7.0])
+  for method in Method.all {
+    expect json.decode<Adjustment>(saved_as_json(method)) == fitted(method, distances, 2)
+  }
+
+  saved = codec.from_hex(circles_saved_as_hex) else panic("not hex")
+  expect bytes.try_decode<Adjustment>(saved) == fitted(:shared_reciprocal, distances, 2)
+}
+
+test "bytes with any bit flipped are refused, or still give finite distances" {
+  saved = bytes.encode(fitted(each(Method.all), on_line([0.0, 1.0, 2.5, 7.0]), 2))
+  var refused = 0
+  for bit in 0..8 * saved.size {
+    var damaged = copy saved
+    damaged[bit / 8] ^= u8(1 << (bit % 8))
+    if bytes.try_decode<Adjustment>(damaged) is some(adjustment) {
+      ranked = adjustment.rerank(List.filled(adjustment.item_count(), 0.5))
+      expect ranked.all(neighbor => neighbor.distance.is_finite())
+    } else {
+      refused += 1
+    }
+  }
+
+  expect refused > 0
 }

@@ -10,6 +10,7 @@ pub data Neighbor { item: Int, distance: F64, original_distance: F64 }
 pub type Lists { pub readonly list_size: Size, pub readonly neighbors: List<List<Neighbor>> }
   claim 1 <= @list_size < @neighbors.size
   claim every list in @neighbors { list.size == @list_size and has_no_repeats(list) }
+  claim every list in @neighbors { are_finite(list) }
   claim every owner, list in @neighbors {
     every neighbor in list {
       0 <= neighbor.item < @neighbors.size and neighbor.item != owner
@@ -48,7 +49,7 @@ spec fn is_listed_or_no_nearer(item: Int, distance: F64, list: [Neighbor]) -> Bo
     or every neighbor in list { neighbor.distance <= distance }
 }
 
-spec fn are_finite(list: [Neighbor]) -> Bool {
+pub spec fn are_finite(list: [Neighbor]) -> Bool {
   every neighbor in list {
     neighbor.distance.is_finite() and neighbor.original_distance.is_finite()
   }
@@ -166,5 +167,11 @@ pub fn is_nearer(a: Neighbor, b: Neighbor) -> Bool {
 
 // The lists without their distances.
 pub fn Lists.items(self) -> List<List<Int>> {
+  claim result.size == @neighbors.size
+  claim every owner, list in @neighbors {
+    result[owner].size == list.size
+      and every at, neighbor in list { result[owner][at] == neighbor.item }
+  }
+
   @neighbors.map(list => list.map(neighbor => neighbor.item))
 }

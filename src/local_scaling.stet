@@ -7,10 +7,11 @@
 import bytes { Bytes }
 import json { Json }
 import ./distances { Distances }
-import ./lists { Lists, Neighbor }
+import ./lists { Lists, Neighbor, are_finite }
 
 pub type LocalScaling { neighborhood: Size, spacings: List<F64> }
   where 1 <= neighborhood < spacings.size
+  claim every item_spacing in @spacings { item_spacing.is_finite() }
 
 pub LocalScaling is Json, Bytes
 
@@ -52,6 +53,8 @@ pub fn LocalScaling.correct_query(self, candidates: [Neighbor]) -> List<F64> {
 // `nearest` is in order, the nearest first.
 fn spacing(nearest: [Neighbor]) -> F64 {
   require nearest.size > 0
+
+  claim if are_finite(nearest) { result.is_finite() }
 
   // Dividing last rounds only once, which `total_of` relies on. But the sum may overflow.
   total = nearest.sum(neighbor => neighbor.original_distance)

@@ -13,18 +13,36 @@ import ./lists { Neighbor }
 
 // `rows[item]` has that item's distances to all the others, in ascending order.
 pub type MutualProximity { rows: List<List<F64>> } where rows.all(row => row.size == rows.size - 1)
+  claim @rows.size >= 2
+  claim every row in @rows {
+    every distance in row { distance.is_finite() }
+  }
+  claim every row in @rows { row.is_sorted() }
 
 pub MutualProximity is Json, Bytes
 
 pub fn MutualProximity.fit(original: Distances) -> MutualProximity {
-  rows = parallel.filled_by(original.item_count(), item => {
-    var row = List.filled_by(original.item_count(), other => original.between(item, other))
-    row.swap_remove(item)
-    numbers.sort_floats(edit row)
-    row
-  })
+  proved require original.item_count() >= 2
 
-  MutualProximity { rows }
+  MutualProximity {
+    rows: parallel.filled_by(original.item_count(), item => sorted_row(item, original)),
+  }
+}
+
+fn sorted_row(item: Int, original: Distances) -> List<F64> {
+  require 0 <= item < original.item_count()
+
+  claim result.size == original.item_count() - 1 and result.is_sorted()
+  claim every distance in result { distance.is_finite() }
+
+  var row = List.filled_by(original.item_count(), other => original.between(item, other))
+  row.swap_remove(item)
+  spec unsorted = row
+  prove every distance in unsorted { distance.is_finite() }
+  numbers.sort_floats(edit row)
+  prove is_permutation(row, unsorted)
+  proof permutation_all(row, unsorted, distance => distance.is_finite())
+  row
 }
 
 pub fn MutualProximity.item_count(self) -> Size { @rows.size }

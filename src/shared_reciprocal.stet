@@ -16,13 +16,28 @@ pub type SharedReciprocal {
 
   // For each item, the distance to the farthest one in its neighborhood.
   radii: List<F64>,
-
-  // If a's circle has b, then b's has a.
   circles: List<List<Int>>,
 }
   where 1 <= neighborhood < circles.size
     and radii.size == circles.size
     and circles.all(circle => circle.all(member => 0 <= member < circles.size))
+  claim every radius in @radii { radius.is_finite() }
+  claim every circle in @circles { circle.size <= @neighborhood + 1 }
+  claim every item, circle in @circles { is_in(item, circle) and has_each_once(circle) }
+  claim every item, circle in @circles {
+    every member in circle { is_in(item, @circles[member]) }
+  }
+
+// A reader tests the claims above, and it can't run std's generic `has` and `all_distinct`.
+spec fn is_in(item: Int, circle: [Int]) -> Bool {
+  any member in circle { member == item }
+}
+
+spec fn has_each_once(circle: [Int]) -> Bool {
+  every j in 0..circle.size {
+    every i in 0..j { circle[i] != circle[j] }
+  }
+}
 
 pub SharedReciprocal is Json, Bytes
 
@@ -33,6 +48,20 @@ pub fn SharedReciprocal.fit(neighborhoods: Lists) -> SharedReciprocal {
     lists.size,
     item => lists[item].filter(neighbor => sets[neighbor].has(item)) + [item],
   )
+
+  prove every item, circle in circles {
+    every member in circle {
+      member == item or (lists[item].has(member) and lists[member].has(item))
+    }
+  }
+
+  prove every item, circle in circles {
+    every member in lists[item] {
+      if lists[member].has(item) { is_in(member, circle) }
+    }
+  }
+
+  prove every item, circle in circles { is_in(item, circle) }
 
   neighborhood = neighborhoods.list_size
   radii = neighborhoods.neighbors.map(list => list[neighborhood - 1].original_distance)
