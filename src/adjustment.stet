@@ -2,7 +2,7 @@
 
 import bytes { Bytes }
 import json { Json }
-import ./lists { Neighbor, has_no_repeats, is_nearer }
+import ./lists { Neighbor, are_candidates, are_finite, has_no_repeats, is_nearer }
 import ./local_scaling { LocalScaling }
 import ./mutual_proximity { MutualProximity }
 import ./problem { Problem }
@@ -40,6 +40,7 @@ pub fn Adjustment.rerank(self, distances: [F64]) -> List<Neighbor> fails Problem
   claim succeeds
     == (distances.size == @item_count() and distances.all(distance => distance.is_finite()))
   claim if succeeds { result.size == distances.size and has_no_repeats(result) }
+  claim if succeeds { are_finite(result) and is_ranked(result) }
   claim if succeeds {
     every neighbor in result {
       0 <= neighbor.item < distances.size
@@ -60,6 +61,7 @@ pub fn Adjustment.rerank(self, distances: [F64]) -> List<Neighbor> fails Problem
 pub fn Adjustment.rerank_shortlist(self, shortlist: [Candidate]) -> List<Neighbor> fails Problem {
   claim succeeds == is_valid(shortlist, @item_count())
   claim if succeeds { result.size == shortlist.size and has_no_repeats(result) }
+  claim if succeeds { are_finite(result) and is_ranked(result) }
   claim if succeeds {
     every neighbor in result {
       any given in shortlist {
@@ -78,11 +80,25 @@ pub fn Adjustment.rerank_shortlist(self, shortlist: [Candidate]) -> List<Neighbo
   })
 
   candidates.sort_by(candidate => (candidate.distance, candidate.item))
+  proof pigeonhole_in_range(candidates, candidate => candidate.item, 0, @item_count())
   corrected = @correct_query(candidates)
   var ranked =
     List.filled_by(candidates.size, at => Neighbor { ..candidates[at], distance: corrected[at] })
   ranked.sort_with(is_nearer)
   ranked
+}
+
+// The nearest come first. A tie goes to the smaller original distance, and then to the lower item.
+spec fn is_ranked(ranked: [Neighbor]) -> Bool {
+  every j in 0..ranked.size {
+    every i in 0..j { ranks_before(ranked[i], ranked[j]) }
+  }
+}
+
+spec fn ranks_before(a: Neighbor, b: Neighbor) -> Bool {
+  if a.distance != b.distance { return a.distance < b.distance }
+  if a.original_distance != b.original_distance { return a.original_distance < b.original_distance }
+  a.item < b.item
 }
 
 spec fn is_valid(shortlist: [Candidate], item_count: Int) -> Bool {
@@ -107,6 +123,10 @@ fn check_shortlist(shortlist: [Candidate], item_count: Size) fails Problem {
 }
 
 fn Adjustment.correct_query(self, candidates: [Neighbor]) -> List<F64> {
+  proved require are_candidates(candidates, @item_count())
+
+  claim result.size == candidates.size and every distance in result { distance.is_finite() }
+
   match @model {
     :uncorrected(_) => candidates.map(candidate => candidate.original_distance)
     :local_scaling(model) => model.correct_query(candidates)

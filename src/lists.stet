@@ -55,6 +55,16 @@ pub spec fn are_finite(list: [Neighbor]) -> Bool {
   }
 }
 
+// What a model can take for granted about a query: it has some items of the collection, once each,
+// the nearest first.
+pub spec fn are_candidates(list: [Neighbor], item_count: Int) -> Bool {
+  1 <= list.size <= item_count
+    and has_no_repeats(list)
+    and are_finite(list)
+    and (every candidate in list { 0 <= candidate.item < item_count })
+    and every i in 1..list.size { list[i - 1].original_distance <= list[i].original_distance }
+}
+
 // Lists the neighbors by their corrected distances, and settles ties by the original ones.
 pub fn find_lists(corrected: Distances, original: Distances, list_size: Int) -> Lists {
   require corrected.item_count() == original.item_count()

@@ -7,7 +7,7 @@
 import bytes { Bytes }
 import json { Json }
 import ./distances { Distances }
-import ./lists { Lists, Neighbor, are_finite }
+import ./lists { Lists, Neighbor, are_candidates, are_finite }
 
 pub type LocalScaling { neighborhood: Size, spacings: List<F64> }
   where 1 <= neighborhood < spacings.size
@@ -42,6 +42,10 @@ pub fn LocalScaling.correct(self, original: Distances) -> Distances {
 
 // The corrected distance from a query to each candidate. They come with the nearest first.
 pub fn LocalScaling.correct_query(self, candidates: [Neighbor]) -> List<F64> {
+  proved require are_candidates(candidates, @item_count())
+
+  claim result.size == candidates.size and every distance in result { distance.is_finite() }
+
   // A short shortlist's spacing may not give an exact total, so it comes last, where it can't break
   // a tie.
   query_spacing = spacing(candidates.first_items(@neighborhood))
@@ -70,12 +74,21 @@ fn spacing(nearest: [Neighbor]) -> F64 {
 
 // Half of the distance's excess over the mean of the two spacings. The whole could overflow.
 fn LocalScaling.scaled(self, distance: F64, first_spacing: F64, second_spacing: F64) -> F64 {
+  claim if distance.is_finite() and first_spacing.is_finite() and second_spacing.is_finite() {
+    result.is_finite()
+  }
+
   // A spacing such as 10/3 has been rounded, so this works with totals and divides last. For whole
   // numbers nothing else rounds, and so pairs that tie by the formula get the same distance.
   size = F64(@neighborhood)
   excess = 2.0 * size * distance - total_of(first_spacing, size) - total_of(second_spacing, size)
   if excess.is_finite() { return excess / (4.0 * size) }
-  distance / 2.0 - (first_spacing / 4.0 + second_spacing / 4.0)
+
+  // This can't overflow, so the clamp changes nothing. The prover can't follow numbers this large.
+  (distance / 2.0 - (first_spacing / 4.0 + second_spacing / 4.0)).clamp(
+    -F64.max_value(),
+    F64.max_value(),
+  )
 }
 
 // Returns the sum that `mean` came from, exactly if that had at most 50 significant bits.

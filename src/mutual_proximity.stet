@@ -9,7 +9,7 @@ import json { Json }
 import parallel
 import sorted/numbers
 import ./distances { Distances }
-import ./lists { Neighbor }
+import ./lists { Neighbor, are_candidates }
 
 // `rows[item]` has that item's distances to all the others, in ascending order.
 pub type MutualProximity { rows: List<List<F64>> } where rows.all(row => row.size == rows.size - 1)
@@ -24,6 +24,8 @@ pub MutualProximity is Json, Bytes
 pub fn MutualProximity.fit(original: Distances) -> MutualProximity {
   proved require original.item_count() >= 2
 
+  claim result.is_fitted_to(original)
+
   MutualProximity {
     rows: parallel.filled_by(original.item_count(), item => sorted_row(item, original)),
   }
@@ -34,22 +36,49 @@ fn sorted_row(item: Int, original: Distances) -> List<F64> {
 
   claim result.size == original.item_count() - 1 and result.is_sorted()
   claim every distance in result { distance.is_finite() }
+  claim has_distances_of(item, result, original)
 
   var row = List.filled_by(original.item_count(), other => original.between(item, other))
   row.swap_remove(item)
   spec unsorted = row
   prove every distance in unsorted { distance.is_finite() }
+  prove every other in 0..original.item_count() {
+    other == item
+      or unsorted[if other == unsorted.size { item } else { other }]
+        == original.between(item, other)
+  }
+
+  prove has_distances_of(item, unsorted, original)
   numbers.sort_floats(edit row)
   prove is_permutation(row, unsorted)
   proof permutation_all(row, unsorted, distance => distance.is_finite())
+  prove every before in unsorted {
+    any after in row { after == before }
+  } by {
+    count_of_identical(unsorted, before)
+    count_of_identical(row, before)
+  }
+
   row
 }
 
 pub fn MutualProximity.item_count(self) -> Size { @rows.size }
 
-// `original` has to be the distances that this was fitted to.
+// Each row has all of its item's distances.
+pub spec fn MutualProximity.is_fitted_to(self, original: Distances) -> Bool {
+  @rows.size == original.item_count()
+    and every item, row in @rows { has_distances_of(item, row, original) }
+}
+
+spec fn has_distances_of(item: Int, row: [F64], original: Distances) -> Bool {
+  0 <= item < original.item_count() and every other in 0..original.item_count() {
+    other == item or any distance in row { distance == original.between(item, other) }
+  }
+}
+
 pub fn MutualProximity.correct(self, original: Distances) -> Distances {
   require original.item_count() == @rows.size
+  proved require @is_fitted_to(original)
 
   // Searching one row at a time keeps it in the cache, where going pair by pair wouldn't.
   farther = parallel.filled_by(@rows.size, item => {
@@ -71,6 +100,10 @@ pub fn MutualProximity.correct(self, original: Distances) -> Distances {
 // what the pair would get if the query joined the collection, taking any items that aren't
 // candidates to be farther from it.
 pub fn MutualProximity.correct_query(self, candidates: [Neighbor]) -> List<F64> {
+  proved require are_candidates(candidates, @item_count())
+
+  claim result.size == candidates.size and every distance in result { 0.0 <= distance <= 1.0 }
+
   query_row = candidates.map(candidate => candidate.original_distance)
   left_out = @rows.size - candidates.size
   candidates.map(candidate => {
@@ -86,11 +119,23 @@ pub fn MutualProximity.correct_query(self, candidates: [Neighbor]) -> List<F64> 
 // Items that tie with `distance` aren't counted. If they were, an item that's equally far from
 // everything would rank all the others first, and become a hub.
 fn count_farther(sorted: [F64], distance: F64) -> Int {
+  claim 0 <= result <= sorted.size
+  claim if sorted.is_sorted() and any other in sorted { other <= distance } { result < sorted.size }
+
   sorted.size - sorted.partition_point(other => other <= distance)
 }
 
 // From 0, if each item is the other's nearest, to just under 1. Each has `other_count` other items,
 // and the 1 that's added is its partner.
-fn mutual_distance(farther_from_a: Int, farther_from_b: Int, other_count: Int) -> F64 {
+fn mutual_distance(farther_from_a: Int, farther_from_b: Int, other_count: Size) -> F64 {
+  proved require 0 <= farther_from_a < other_count, 0 <= farther_from_b < other_count
+
+  claim 0.0 <= result <= 1.0
+
+  prove F64(farther_from_a + 1) <= F64(other_count)
+  prove F64(farther_from_b + 1) <= F64(other_count)
+  prove F64(farther_from_a + 1) * F64(farther_from_b + 1) <= F64(other_count) * F64(other_count)
+  prove F64(farther_from_a + 1) * F64(farther_from_b + 1) / (F64(other_count) * F64(other_count))
+    <= 1.0
   1.0 - F64(farther_from_a + 1) * F64(farther_from_b + 1) / (F64(other_count) * F64(other_count))
 }

@@ -9,7 +9,7 @@ import bytes { Bytes }
 import json { Json }
 import parallel
 import ./distances { Distances }
-import ./lists { Lists, Neighbor }
+import ./lists { Lists, Neighbor, are_candidates }
 
 pub type SharedReciprocal {
   neighborhood: Size,
@@ -85,6 +85,10 @@ pub fn SharedReciprocal.correct(self) -> Distances {
 // The query joins each neighborhood whose radius it's within, and pushes nobody out. So those grow
 // by one, and its own is one larger too. That gives a copy of an item the same circle as the item.
 pub fn SharedReciprocal.correct_query(self, candidates: [Neighbor]) -> List<F64> {
+  proved require are_candidates(candidates, @item_count())
+
+  claim result.size == candidates.size and every distance in result { 0.0 <= distance <= 1.0 }
+
   reciprocal = candidates.first_items(@neighborhood + 1)
     .filter(candidate => candidate.original_distance <= @radii[candidate.item])
     .map(candidate => candidate.item)
@@ -104,15 +108,55 @@ pub fn SharedReciprocal.correct_query(self, candidates: [Neighbor]) -> List<F64>
 
 // For each item, how many of `members` are in its circle.
 fn SharedReciprocal.overlaps_with(self, members: [Int]) -> List<u32> {
+  proved require has_each_once(members), every member in members { 0 <= member < @circles.size }
+
+  claim result.size == @circles.size
+  claim every item, overlap in result {
+    overlap == members.count(member => is_in(member, @circles[item]))
+  }
+
+  claim every item, overlap in result { overlap <= members.size and overlap <= @circles[item].size }
+
   var overlaps = List.filled(@circles.size, u32(0))
-  for member in members {
-    for item in @circles[member] { overlaps[item] += 1 }
+  for done, member in members {
+    invariant every item, overlap in overlaps {
+      overlap == members[..done].count(earlier => is_in(earlier, @circles[item]))
+    }
+
+    spec before = overlaps
+    for at, item in @circles[member] {
+      invariant every other, overlap in overlaps {
+        overlap == before[other] + Int(is_in(other, @circles[member][..at]))
+      }
+
+      overlaps[item] += 1
+    }
+  }
+
+  prove every circle in @circles {
+    members.count(member => is_in(member, circle)) <= circle.size
+  } by {
+    overlap_fits(members, circle)
   }
 
   overlaps
 }
 
+proof fn overlap_fits(members: [Int], circle: [Int]) {
+  require has_each_once(members)
+
+  claim members.count(member => is_in(member, circle)) <= circle.size
+
+  pigeonhole(members.filter(member => is_in(member, circle)), member => member, circle)
+}
+
 // From 0, for two circles that are the same, to 1, for two that have nothing in common.
-fn jaccard(overlap: Int, size_a: Int, size_b: Int) -> F64 {
+fn jaccard(overlap: Int, size_a: Size, size_b: Size) -> F64 {
+  proved require 0 <= overlap <= size_a, overlap <= size_b, size_a >= 1
+
+  claim 0.0 <= result <= 1.0
+
+  prove F64(overlap) <= F64(size_a + size_b - overlap)
+  prove 0.0 <= F64(overlap) / F64(size_a + size_b - overlap) <= 1.0
   1.0 - F64(overlap) / F64(size_a + size_b - overlap)
 }
