@@ -37,7 +37,9 @@ pub fn analyze(
     == (options.suits(distances.item_count())
       and every known in matches { known.suits(distances.item_count()) })
   claim if succeeds { comparison.recommends_soundly(result, matches) }
-  claim if succeeds { lists.are_nearest(result.original.lists, distances) }
+  claim if succeeds {
+    lists.are_nearest(result.original.lists, distances, distances)
+  }
 
   options.check(distances.item_count())
   for known in matches {
@@ -51,7 +53,7 @@ pub fn analyze(
 pub fn neighbor_lists(distances: Distances, list_size: Int = 10) -> Lists fails Problem {
   claim succeeds == (1 <= list_size < distances.item_count())
   claim if succeeds {
-    result.list_size == list_size and lists.are_nearest(result, distances)
+    result.list_size == list_size and lists.are_nearest(result, distances, distances)
   }
 
   Options { list_size }.check(distances.item_count())
@@ -62,7 +64,10 @@ pub fn neighbor_lists(distances: Distances, list_size: Int = 10) -> Lists fails 
 pub fn correct(distances: Distances, method: Method, options: Options = Options {}) -> Correction
     fails Problem {
   claim succeeds == options.suits(distances.item_count())
-  claim if succeeds { lists.are_nearest(result.lists, result.distances) }
+  claim if succeeds {
+    result.lists.list_size == options.list_size
+      and lists.are_nearest(result.lists, result.distances, distances)
+  }
 
   options.check(distances.item_count())
   correction.apply(method, distances, options)

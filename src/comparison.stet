@@ -67,7 +67,7 @@ pub fn compare(distances: Distances, options: Options, matches: Set<Match>) -> R
 
   claim recommends_soundly(result, matches)
   claim identical(result.original.lists, find_lists(distances, distances, options.list_size))
-  claim are_nearest(result.original.lists, distances)
+  claim are_nearest(result.original.lists, distances, distances)
 
   original = assess(
     none,

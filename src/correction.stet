@@ -21,7 +21,8 @@ pub data Correction { distances: Distances, lists: Lists, adjustment: Adjustment
 pub fn apply(method: Method, original: Distances, options: Options) -> Correction {
   proved require options.suits(original.item_count())
 
-  claim result.lists.list_size == options.list_size and are_nearest(result.lists, result.distances)
+  claim result.lists.list_size == options.list_size
+    and are_nearest(result.lists, result.distances, original)
 
   (distances, model) = fit(method, original, options.neighborhood_among(original.item_count()))
   Correction {

@@ -21,32 +21,51 @@ pub spec fn has_no_repeats(list: [Neighbor]) -> Bool {
   list.all_distinct(neighbor => neighbor.item)
 }
 
-pub spec fn are_nearest(lists: Lists, distances: Distances) -> Bool {
-  lists.neighbors.size == distances.item_count()
-    and every owner, list in lists.neighbors { holds_nearest(list, owner, distances) }
+pub spec fn are_nearest(lists: Lists, corrected: Distances, original: Distances) -> Bool {
+  lists.neighbors.size == corrected.item_count() == original.item_count()
+    and every owner, list in lists.neighbors { holds_nearest(list, owner, corrected, original) }
 }
 
 // The list gives the true distances, in order, and leaves out no item that's nearer than one in it.
-spec fn holds_nearest(list: [Neighbor], owner: Int, distances: Distances) -> Bool {
+spec fn holds_nearest(
+  list: [Neighbor],
+  owner: Int,
+  corrected: Distances,
+  original: Distances,
+) -> Bool {
   is_in_order(list)
     and every neighbor in list {
-      0 <= neighbor.item < distances.item_count()
-        and neighbor.distance == distances.between(owner, neighbor.item)
+      0 <= neighbor.item < original.item_count()
+        and identical(neighbor, seen_from(owner, neighbor.item, corrected, original))
     }
-    and every item in 0..distances.item_count() {
-      item == owner or is_listed_or_no_nearer(item, distances.between(owner, item), list)
+    and every item in 0..original.item_count() {
+      item == owner or is_listed_or_no_nearer(seen_from(owner, item, corrected, original), list)
     }
+}
+
+spec fn seen_from(owner: Int, item: Int, corrected: Distances, original: Distances) -> Neighbor {
+  Neighbor {
+    item,
+    distance: corrected.between(owner, item),
+    original_distance: original.between(owner, item),
+  }
 }
 
 spec fn is_in_order(list: [Neighbor]) -> Bool {
   every j in 0..list.size {
-    every i in 0..j { list[i].distance <= list[j].distance }
+    every i in 0..j { is_as_near(list[i], list[j]) }
   }
 }
 
-spec fn is_listed_or_no_nearer(item: Int, distance: F64, list: [Neighbor]) -> Bool {
-  (any neighbor in list { neighbor.item == item })
-    or every neighbor in list { neighbor.distance <= distance }
+spec fn is_listed_or_no_nearer(other: Neighbor, list: [Neighbor]) -> Bool {
+  (any neighbor in list { neighbor.item == other.item })
+    or every neighbor in list { is_as_near(neighbor, other) }
+}
+
+// Equal corrected distances are ordered by the original ones.
+spec fn is_as_near(a: Neighbor, b: Neighbor) -> Bool {
+  a.distance <= b.distance
+    and if a.distance == b.distance { a.original_distance <= b.original_distance }
 }
 
 pub spec fn are_finite(list: [Neighbor]) -> Bool {
@@ -71,7 +90,7 @@ pub fn find_lists(corrected: Distances, original: Distances, list_size: Int) -> 
   proved require 1 <= list_size < original.item_count()
 
   claim result.list_size == list_size and result.neighbors.size == original.item_count()
-  claim are_nearest(result, corrected)
+  claim are_nearest(result, corrected, original)
 
   neighbors = parallel.filled_by(
     original.item_count(),
@@ -92,7 +111,10 @@ fn others(owner: Int, corrected: Distances, original: Distances) -> List<Neighbo
   }
 
   claim are_finite(result)
-  claim every other in result { other.distance == corrected.between(owner, other.item) }
+  claim every other in result {
+    identical(other, seen_from(owner, other.item, corrected, original))
+  }
+
   claim every item in 0..original.item_count() {
     item == owner
       or result[if item > owner { item - owner - 1 } else { item + result.size - owner }].item
@@ -122,9 +144,7 @@ fn nearest(candidates: [Neighbor], count: Size) -> List<Neighbor> {
 
   claim if has_no_repeats(candidates) { has_no_repeats(result) }
   claim is_in_order(result)
-  claim every candidate in candidates {
-    is_listed_or_no_nearer(candidate.item, candidate.distance, result)
-  }
+  claim every candidate in candidates { is_listed_or_no_nearer(candidate, result) }
 
   // Candidates gather in `best`, which is cut back whenever it has doubled. Most of them are no
   // nearer than the last one to survive a cut, and cost a single comparison.
@@ -137,12 +157,14 @@ fn nearest(candidates: [Neighbor], count: Size) -> List<Neighbor> {
 
     invariant if has_no_repeats(candidates) { has_no_repeats(best) }
     invariant if cutoff is some(last) {
-      last.distance.is_finite() and every kept in best { kept.distance <= last.distance }
+      last.distance.is_finite()
+        and last.original_distance.is_finite()
+        and every kept in best { is_as_near(kept, last) }
     }
 
     invariant every i in 0..at {
       (any kept in best { identical(kept, candidates[i]) })
-        or (cutoff is some(last) and last.distance <= candidates[i].distance)
+        or (cutoff is some(last) and is_as_near(last, candidates[i]))
     }
 
     if cutoff is some(last) and not is_nearer(candidate, last) { continue }
@@ -163,7 +185,7 @@ fn keep_nearest(edit neighbors: List<Neighbor>, count: Size) {
   claim is_in_order(neighbors)
   claim every before in old neighbors {
     (any kept in neighbors { identical(kept, before) })
-      or every kept in neighbors { kept.distance <= before.distance }
+      or every kept in neighbors { is_as_near(kept, before) }
   }
 
   neighbors.sort_with(is_nearer)
