@@ -22,6 +22,7 @@ pub type Outcome {
   pub readonly matches_found: Int,
   pub readonly adjustment: Adjustment,
 }
+  claim @imbalance.describes(@lists)
 
 // `corrections` has an outcome for each method, in the order of `Method.all`.
 pub type Report {
@@ -97,7 +98,6 @@ fn assess(
 ) -> Outcome {
   proved require every known in matches { known.suits(lists.neighbors.size) }
 
-  claim result.imbalance.surplus == surplus_of(result.lists)
   claim result.matches_found == found_in(result.lists, matches)
 
   matches_found = matches.keys()

@@ -26,16 +26,7 @@ pub type Imbalance {
 }
 
 pub fn Imbalance.of(lists: Lists) -> Imbalance {
-  claim result.appearances.size == lists.neighbors.size
-  claim result.appearances.sum() == lists.neighbors.sum(list => list.size)
-  claim every item, count in result.appearances { count == places_of(item, lists.neighbors) }
-  claim every item in 0..lists.neighbors.size {
-    result.hubs.has(item) == (result.appearances[item] > 2 * lists.list_size)
-      and result.orphans.has(item) == (result.appearances[item] == 0)
-  }
-
-  claim every item in result.hubs + result.orphans { 0 <= item < lists.neighbors.size }
-  claim result.surplus == surplus_of(lists)
+  claim result.describes(lists)
 
   fair_share = lists.list_size
   appearances = count_appearances(lists)
@@ -51,6 +42,31 @@ pub fn Imbalance.of(lists: Lists) -> Imbalance {
     skewness: skewness(appearances, fair_share),
     appearances,
   }
+}
+
+// The counts, the hubs, the orphans and the surplus are those of `lists`.
+pub spec fn Imbalance.describes(self, lists: Lists) -> Bool {
+  @appearances.size == lists.neighbors.size
+    and @appearances.sum() == lists.neighbors.sum(list => list.size)
+    and (every item, count in @appearances { count == places_of(item, lists.neighbors) })
+    and (every item, count in @appearances {
+      @hubs.has(item) == (count > 2 * lists.list_size) and @orphans.has(item) == (count == 0)
+    })
+    and (every item in @hubs + @orphans { 0 <= item < lists.neighbors.size })
+    and @surplus == surplus_of(lists)
+    and @has_items_in_order()
+}
+
+// These orders are strict, so no hub or orphan is named twice.
+spec fn Imbalance.has_items_in_order(self) -> Bool {
+  (every i in 1..@orphans.size { @orphans[i - 1] < @orphans[i] })
+    and every i in 1..@hubs.size { is_more_popular(@hubs[i - 1], @hubs[i], @appearances) }
+}
+
+spec fn is_more_popular(a: Int, b: Int, appearances: [Int]) -> Bool {
+  appearances.get(a) is some(count_a)
+    and appearances.get(b) is some(count_b)
+    and (count_a > count_b or (count_a == count_b and a < b))
 }
 
 pub spec fn surplus_of(lists: Lists) -> Int {
