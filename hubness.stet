@@ -41,6 +41,32 @@ pub fn analyze(
     lists.are_nearest(result.original.lists, distances, distances)
   }
 
+  claim if succeeds {
+    every outcome in [result.original] + result.corrections {
+      comparison.answers(outcome, distances.item_count(), options, matches)
+    }
+  }
+
+  // Every method is tried, and its outcome is what `correct` gives.
+  claim if succeeds {
+    every at, method in Method.all {
+      comparison.is_outcome_of(
+        result.corrections[at],
+        correct(distances, method, options),
+        distances,
+      )
+    }
+  }
+
+  // So the lists that a caller reads hold the nearest items, whichever outcome is the best.
+  claim if succeeds {
+    if result.best().method is some(method) {
+      comparison.is_outcome_of(result.best(), correct(distances, method, options), distances)
+    } else {
+      lists.are_nearest(result.best().lists, distances, distances)
+    }
+  }
+
   options.check(distances.item_count())
   for known in matches {
     if not known.suits(distances.item_count()) { fail :bad_match(known.item, known.partner) }

@@ -31,12 +31,17 @@ pub type Report {
   recommended_at: Size?,
 }
   claim if @recommended_at is some(at) { at < @corrections.size }
+  claim @original.method is none and @corrections.size == Method.all.size
+  claim every at, outcome in @corrections { outcome.method == Method.all[at] }
 
 // The recommended correction, or none if none of them helps.
 pub fn Report.recommended(self) -> read Outcome? { @corrections[try @recommended_at] }
 
 // The outcome to use: the recommended correction if there is one, and otherwise the original.
 pub fn Report.best(self) -> read Outcome {
+  claim identical(result, @recommended() else @original)
+  claim identical(result, @original) or any outcome in @corrections { identical(result, outcome) }
+
   if @recommended_at is some(at) { @corrections[at] } else { @original }
 }
 
@@ -55,6 +60,26 @@ spec fn improves_on(before: Lists, after: Lists, matches: Set<Match>) -> Bool {
   surplus_of(after) < surplus_of(before) and found_in(after, matches) >= found_in(before, matches)
 }
 
+// Each outcome has lists of the size that was asked for, counts the matches that are in them, and
+// has an adjustment for the whole collection.
+pub spec fn answers(
+  outcome: Outcome,
+  item_count: Int,
+  options: Options,
+  matches: Set<Match>,
+) -> Bool {
+  outcome.lists.list_size == options.list_size
+    and outcome.matches_found == found_in(outcome.lists, matches)
+    and outcome.adjustment.item_count() == item_count
+}
+
+// The outcome has the nearest items by the corrected distances, and the adjustment that gave those.
+pub spec fn is_outcome_of(outcome: Outcome, corrected: Correction, original: Distances) -> Bool {
+  identical(outcome.lists, corrected.lists)
+    and identical(outcome.adjustment, corrected.adjustment)
+    and are_nearest(outcome.lists, corrected.distances, original)
+}
+
 spec fn found_in(lists: Lists, matches: Set<Match>) -> Int {
   matches.keys().count(
     known => lists.neighbors.get(known.item) is some(list)
@@ -69,6 +94,14 @@ pub fn compare(distances: Distances, options: Options, matches: Set<Match>) -> R
   claim recommends_soundly(result, matches)
   claim identical(result.original.lists, find_lists(distances, distances, options.list_size))
   claim are_nearest(result.original.lists, distances, distances)
+  claim answers(result.original, distances.item_count(), options, matches)
+  claim every outcome in result.corrections {
+    answers(outcome, distances.item_count(), options, matches)
+  }
+
+  claim every at, method in Method.all {
+    is_outcome_of(result.corrections[at], correction.apply(method, distances, options), distances)
+  }
 
   original = assess(
     none,
