@@ -37,6 +37,7 @@ pub fn analyze(
     == (options.suits(distances.item_count())
       and every known in matches { known.suits(distances.item_count()) })
   claim if succeeds { comparison.recommends_soundly(result, matches) }
+  claim if succeeds { comparison.recommends_the_best(result, matches) }
   claim if succeeds {
     lists.are_nearest(result.original.lists, distances, distances)
   }

@@ -56,6 +56,24 @@ pub spec fn recommends_soundly(report: Report, matches: Set<Match>) -> Bool {
   }
 }
 
+// No other correction that helps finds more matches, or as many with a smaller surplus, or does
+// just as well and comes earlier.
+pub spec fn recommends_the_best(report: Report, matches: Set<Match>) -> Bool {
+  if report.recommended_at is some(chosen) {
+    every at, other in report.corrections {
+      if at != chosen and improves_on(report.original.lists, other.lists, matches) {
+        wins_over(report.corrections[chosen], other, chosen < at)
+      }
+    }
+  }
+}
+
+spec fn wins_over(a: Outcome, b: Outcome, is_earlier: Bool) -> Bool {
+  if a.matches_found != b.matches_found { return a.matches_found > b.matches_found }
+  if a.imbalance.surplus != b.imbalance.surplus { return a.imbalance.surplus < b.imbalance.surplus }
+  is_earlier
+}
+
 spec fn improves_on(before: Lists, after: Lists, matches: Set<Match>) -> Bool {
   surplus_of(after) < surplus_of(before) and found_in(after, matches) >= found_in(before, matches)
 }
@@ -91,7 +109,7 @@ pub fn compare(distances: Distances, options: Options, matches: Set<Match>) -> R
   proved require options.suits(distances.item_count())
   proved require every known in matches { known.suits(distances.item_count()) }
 
-  claim recommends_soundly(result, matches)
+  claim recommends_soundly(result, matches) and recommends_the_best(result, matches)
   claim identical(result.original.lists, find_lists(distances, distances, options.list_size))
   claim are_nearest(result.original.lists, distances, distances)
   claim answers(result.original, distances.item_count(), options, matches)
@@ -146,6 +164,14 @@ fn choose(original: Outcome, corrections: [Outcome]) -> Size? {
     at < corrections.size and helps(corrections[at], original)
   } else {
     every outcome in corrections { not helps(outcome, original) }
+  }
+
+  claim if result is some(chosen) {
+    every at, other in corrections {
+      if at != chosen and helps(other, original) {
+        wins_over(corrections[chosen], other, chosen < at)
+      }
+    }
   }
 
   List
