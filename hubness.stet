@@ -96,6 +96,8 @@ pub fn correct(distances: Distances, method: Method, options: Options = Options 
       and lists.are_nearest(result.lists, result.distances, distances)
   }
 
+  claim if succeeds and method != :local_scaling { result.distances.are_from_zero_to_one() }
+
   options.check(distances.item_count())
   correction.apply(method, distances, options)
 }

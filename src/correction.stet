@@ -24,6 +24,7 @@ pub fn apply(method: Method, original: Distances, options: Options) -> Correctio
   claim result.lists.list_size == options.list_size
     and are_nearest(result.lists, result.distances, original)
   claim result.adjustment.item_count() == original.item_count()
+  claim if method != :local_scaling { result.distances.are_from_zero_to_one() }
 
   (distances, model) = fit(method, original, options.neighborhood_among(original.item_count()))
   Correction {

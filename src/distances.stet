@@ -16,6 +16,16 @@ pub type Distances { triangle: List<List<F64>> }
 // Calls `measure(a, b)` once for each pair with a < b, on several threads.
 pub fn Distances.by(item_count: Size, measure: pure fn(Int, Int) -> F64) -> Distances
     fails Problem {
+  claim succeeds == every b in 0..item_count {
+    every a in 0..b { measure(a, b).is_finite() }
+  }
+
+  claim if succeeds {
+    result.item_count() == item_count and every b in 0..item_count {
+      every a in 0..b { identical(result.between(a, b), measure(a, b)) }
+    }
+  }
+
   triangle = parallel.filled_by(item_count, b => List.filled_by(b, a => measure(a, b)))
   for b, row in triangle {
     if row.find_where(distance => not distance.is_finite()) is some(a) { fail :not_finite(a, b) }
@@ -26,6 +36,17 @@ pub fn Distances.by(item_count: Size, measure: pure fn(Int, Int) -> F64) -> Dist
 
 // Reads a square, symmetric matrix. Its diagonal is ignored.
 pub fn Distances.from_rows(rows: [List<F64>]) -> Distances fails Problem {
+  claim succeeds
+    == (is_matrix(rows) and every b in 0..rows.size {
+      every a in 0..b { rows[a][b] == rows[b][a] }
+    })
+
+  claim if succeeds {
+    result.item_count() == rows.size and every a, row in rows {
+      every b, distance in row { a == b or result.between(a, b) == distance }
+    }
+  }
+
   check_matrix(rows)
   for b in 0..rows.size {
     for a in 0..b {
@@ -46,7 +67,16 @@ pub fn Distances.from_rows_averaged(rows: [List<F64>]) -> Distances fails Proble
   Distances.by(rows.size, (a, b) => rows[a][b] / 2.0 + rows[b][a] / 2.0)
 }
 
+// It's square, and finite off its diagonal.
+spec fn is_matrix(rows: [List<F64>]) -> Bool {
+  every a, row in rows {
+    row.size == rows.size and every b, distance in row { a == b or distance.is_finite() }
+  }
+}
+
 fn check_matrix(rows: [List<F64>]) fails Problem {
+  claim succeeds == is_matrix(rows)
+
   for from, row in rows {
     if row.size != rows.size { fail :wrong_row_size(from, row.size, rows.size) }
     for to, distance in row {
@@ -64,6 +94,12 @@ pub fn Distances.between(self, a: Int, b: Int) -> F64 {
   claim result.is_finite()
 
   if a == b { 0.0 } else { @triangle[max(a, b)][min(a, b)] }
+}
+
+pub spec fn Distances.are_from_zero_to_one(self) -> Bool {
+  every b in 0..@item_count() {
+    every a in 0..b { 0.0 <= @between(a, b) <= 1.0 }
+  }
 }
 
 pub proof fn distances_are_symmetric(distances: Distances, a: Int, b: Int) {

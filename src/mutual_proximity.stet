@@ -80,6 +80,8 @@ pub fn MutualProximity.correct(self, original: Distances) -> Distances {
   require original.item_count() == @rows.size
   proved require @is_fitted_to(original)
 
+  claim result.are_from_zero_to_one()
+
   // Searching one row at a time keeps it in the cache, where going pair by pair wouldn't.
   farther = parallel.filled_by(@rows.size, item => {
     List.filled_by(
@@ -128,14 +130,15 @@ fn count_farther(sorted: [F64], distance: F64) -> Int {
 // From 0, if each item is the other's nearest, to just under 1. Each has `other_count` other items,
 // and the 1 that's added is its partner.
 fn mutual_distance(farther_from_a: Int, farther_from_b: Int, other_count: Size) -> F64 {
-  proved require 0 <= farther_from_a < other_count, 0 <= farther_from_b < other_count
+  claim if 0 <= farther_from_a < other_count and 0 <= farther_from_b < other_count {
+    0.0 <= result <= 1.0
+  } by {
+    prove F64(farther_from_a + 1) <= F64(other_count)
+    prove F64(farther_from_b + 1) <= F64(other_count)
+    prove F64(farther_from_a + 1) * F64(farther_from_b + 1) <= F64(other_count) * F64(other_count)
+    prove F64(farther_from_a + 1) * F64(farther_from_b + 1) / (F64(other_count) * F64(other_count))
+      <= 1.0
+  }
 
-  claim 0.0 <= result <= 1.0
-
-  prove F64(farther_from_a + 1) <= F64(other_count)
-  prove F64(farther_from_b + 1) <= F64(other_count)
-  prove F64(farther_from_a + 1) * F64(farther_from_b + 1) <= F64(other_count) * F64(other_count)
-  prove F64(farther_from_a + 1) * F64(farther_from_b + 1) / (F64(other_count) * F64(other_count))
-    <= 1.0
   1.0 - F64(farther_from_a + 1) * F64(farther_from_b + 1) / (F64(other_count) * F64(other_count))
 }

@@ -71,6 +71,8 @@ pub fn SharedReciprocal.fit(neighborhoods: Lists) -> SharedReciprocal {
 pub fn SharedReciprocal.item_count(self) -> Size { @circles.size }
 
 pub fn SharedReciprocal.correct(self) -> Distances {
+  claim result.are_from_zero_to_one()
+
   overlaps = parallel.map(@circles, circle => @overlaps_with(circle))
   Distances.by(
     @circles.size,
@@ -152,11 +154,12 @@ proof fn overlap_fits(members: [Int], circle: [Int]) {
 
 // From 0, for two circles that are the same, to 1, for two that have nothing in common.
 fn jaccard(overlap: Int, size_a: Size, size_b: Size) -> F64 {
-  proved require 0 <= overlap <= size_a, overlap <= size_b, size_a >= 1
+  claim if 0 <= overlap <= size_a and overlap <= size_b and size_a >= 1 {
+    0.0 <= result <= 1.0
+  } by {
+    prove F64(overlap) <= F64(size_a + size_b - overlap)
+    prove 0.0 <= F64(overlap) / F64(size_a + size_b - overlap) <= 1.0
+  }
 
-  claim 0.0 <= result <= 1.0
-
-  prove F64(overlap) <= F64(size_a + size_b - overlap)
-  prove 0.0 <= F64(overlap) / F64(size_a + size_b - overlap) <= 1.0
   1.0 - F64(overlap) / F64(size_a + size_b - overlap)
 }
