@@ -125,3 +125,23 @@ test "the README's example" {
   expect report.best().lists.items() == [[1], [0], [0], [4], [3]]
   expect report.best().adjustment.rerank([3.5, 9.0, 9.0, 6.0, 4.0])[0].item == 4
 }
+
+test "the neighborhood doesn't affect mutual proximity" (sample: Sample) {
+  distances = sample.distances()
+  expect correct(distances, :mutual_proximity, Options {
+    list_size: 1,
+    neighborhood: sample.list_size(),
+  }).distances
+    == correct(distances, :mutual_proximity, Options { list_size: 1, neighborhood: 1 }).distances
+}
+
+test "local scaling keeps a tie in a report, and for a query" {
+  options = Options { list_size: 1, neighborhood: 3 }
+  outcome = analyze(on_line([0.0, 3.0, 5.0, 8.0]), options).corrections[0]
+  expect outcome.lists.items() == [[1], [2], [1], [2]]
+
+  // Items 0 and 1 have spacings of 16/3 and 10/3, so a query that's 1 nearer to item 1 ties them.
+  ranked = outcome.adjustment.rerank([2.0, 1.0, 3.0, 6.0])
+  expect ranked.map(neighbor => neighbor.item) == [1, 0, 2, 3]
+  expect ranked[0].distance == ranked[1].distance
+}

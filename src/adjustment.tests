@@ -212,3 +212,17 @@ test "bytes with any bit flipped are refused, or still give finite distances" {
 
   expect refused > 0
 }
+
+test "local scaling gives a query the formula's distances" (sample: Sample, size_choice: u8) {
+  all = sample.distances()
+  count = sample.item_count - 1
+  if count < 2 { return }
+  original = Distances.by(count, (a, b) => all.between(a, b))
+  size = 1 + Int(size_choice) % (count - 1)
+  query = row_of(count, all)
+  for neighbor in fitted(:local_scaling, original, size).rerank(query) {
+    totals = query.sorted()[..size].sum() + row_of(neighbor.item, original).sorted()[..size].sum()
+    csls = 2.0 * query[neighbor.item] - totals / F64(size)
+    expect (neighbor.distance - csls / 4.0).abs() < 1e-9
+  }
+}

@@ -2,6 +2,8 @@ import ./lists { find_lists }
 import ./samples { Sample, lists_by, on_line, row_of }
 
 fn corrected(original: Distances, neighborhood: Int) -> Distances {
+  require 1 <= neighborhood < original.item_count()
+
   LocalScaling.fit(find_lists(original, original, neighborhood)).correct(original)
 }
 
@@ -49,10 +51,11 @@ fn exact_score(distance: F64, item: Int, original: Distances, neighborhood: Int)
 }
 
 // A sample's distances can be moved up to the limit that NOTES.md gives, or be eighths.
-table Units | offset: F64   | unit: F64 {
-  small     | 0.0           | 1.0
-  large     | 999_999_000.0 | 1.0
-  eighths   | 0.0           | 0.125
+table Units | offset: F64    | unit: F64 {
+  small     | 0.0            | 1.0
+  large     | 999_999_000.0  | 1.0
+  negative  | -999_999_000.0 | 1.0
+  eighths   | 0.0            | 0.125
 }
 
 fn Units.of(self, distance: F64) -> F64 { @offset + distance * @unit }

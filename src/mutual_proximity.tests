@@ -1,7 +1,11 @@
 import ./lists { find_lists }
 import ./samples { Sample, lists_by, on_line, row_of }
 
-fn corrected(original: Distances) -> Distances { MutualProximity.fit(original).correct(original) }
+fn corrected(original: Distances) -> Distances {
+  require original.item_count() >= 2
+
+  MutualProximity.fit(original).correct(original)
+}
 
 test "a pair is near only if each item ranks the other well" {
   distances = corrected(on_line([0.0, 1.0, 3.0, 7.0, 15.0]))

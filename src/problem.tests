@@ -6,4 +6,9 @@ test message {
   :bad_list_size(10, 4)    => "list_size is 10, but must be at least 1 and less than the item count, 4"
   :bad_match(1, 9)         => "the match of 1 with 9 isn't of two different items in the collection"
   :wrong_query_size(2, 3)  => "the query has 2 distances, but needs 3"
+  :asymmetric(1, 2)        => "items 1 and 2 disagree about their distance (from_rows_averaged accepts that)"
+  :bad_neighborhood(9, 4)  => "neighborhood is 9, but must be at least 1 and less than the item count, 4"
+  :query_not_finite(1)     => "the query's distance to item 1 isn't finite"
+  :unknown_candidate(9)    => "the shortlist has item 9, which isn't in the collection"
+  :repeated_candidate(1)   => "the shortlist has item 1 more than once"
 }

@@ -1,7 +1,9 @@
 import ./lists { find_lists }
-import ./samples { Sample, on_line }
+import ./samples { Sample, on_line, row_of }
 
 fn corrected(original: Distances, neighborhood: Int) -> Distances {
+  require 1 <= neighborhood < original.item_count()
+
   SharedReciprocal.fit(find_lists(original, original, neighborhood)).correct()
 }
 
@@ -28,5 +30,36 @@ test "it agrees with intersecting the sets" (sample: Sample) {
         F64(circles[a].intersection(circles[b]).size) / F64(circles[a].union(circles[b]).size)
       expect distances.between(a, b) == 1.0 - likeness
     }
+  }
+}
+
+test "a query's distances agree with putting it in the sets" (sample: Sample, size_choice: u8) {
+  // The last item is the query, and the rest are the collection.
+  all = sample.distances()
+  query = sample.item_count - 1
+  if query < 2 { return }
+  original = Distances.by(query, (a, b) => all.between(a, b))
+  size = 1 + Int(size_choice) % (query - 1)
+  neighborhoods = find_lists(original, original, size)
+  lists = neighborhoods.items()
+  items = List.filled_by(query, item => item)
+  by_distance = items.sorted_by(item => all.between(query, item))
+  joined = by_distance.first_items(size + 1).filter(item => {
+    all.between(query, item) <= row_of(item, original).sorted()[size - 1]
+  })
+
+  candidates = by_distance.map(item => Neighbor {
+    item,
+    distance: 0.0,
+    original_distance: all.between(query, item),
+  })
+
+  distances = SharedReciprocal.fit(neighborhoods).correct_query(candidates)
+  query_circle = Set.of(joined + [query])
+  for at, item in by_distance {
+    var circle = Set.of(lists[item].filter(other => lists[other].has(item)) + [item])
+    if joined.has(item) { circle.add(query) }
+    expect distances[at]
+      == 1.0 - F64(circle.intersection(query_circle).size) / F64(circle.union(query_circle).size)
   }
 }
