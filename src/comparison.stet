@@ -134,6 +134,7 @@ pub fn compare(distances: Distances, options: Options, matches: Set<Match>) -> R
     assess(method, take corrected.lists, take corrected.adjustment, matches)
   })
 
+  // The choice is made on the reported numbers, and the rule is stated on the lists.
   prove every outcome in corrections {
     helps(outcome, original) == improves_on(original.lists, outcome.lists, matches)
   }

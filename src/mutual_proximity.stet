@@ -41,24 +41,8 @@ fn sorted_row(item: Int, original: Distances) -> List<F64> {
   var row = List.filled_by(original.item_count(), other => original.between(item, other))
   row.swap_remove(item)
   spec unsorted = row
-  prove every distance in unsorted { distance.is_finite() }
-  prove every other in 0..original.item_count() {
-    other == item
-      or unsorted[if other == unsorted.size { item } else { other }]
-        == original.between(item, other)
-  }
-
-  prove has_distances_of(item, unsorted, original)
   numbers.sort_floats(edit row)
   prove is_permutation(row, unsorted)
-  proof permutation_all(row, unsorted, distance => distance.is_finite())
-  prove every before in unsorted {
-    any after in row { after == before }
-  } by {
-    count_of_identical(unsorted, before)
-    count_of_identical(row, before)
-  }
-
   row
 }
 
@@ -133,11 +117,7 @@ fn mutual_distance(farther_from_a: Int, farther_from_b: Int, other_count: Size) 
   claim if 0 <= farther_from_a < other_count and 0 <= farther_from_b < other_count {
     0.0 <= result <= 1.0
   } by {
-    prove F64(farther_from_a + 1) <= F64(other_count)
-    prove F64(farther_from_b + 1) <= F64(other_count)
     prove F64(farther_from_a + 1) * F64(farther_from_b + 1) <= F64(other_count) * F64(other_count)
-    prove F64(farther_from_a + 1) * F64(farther_from_b + 1) / (F64(other_count) * F64(other_count))
-      <= 1.0
   }
 
   1.0 - F64(farther_from_a + 1) * F64(farther_from_b + 1) / (F64(other_count) * F64(other_count))

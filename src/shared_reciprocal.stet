@@ -158,7 +158,6 @@ fn jaccard(overlap: Int, size_a: Size, size_b: Size) -> F64 {
     0.0 <= result <= 1.0
   } by {
     prove F64(overlap) <= F64(size_a + size_b - overlap)
-    prove 0.0 <= F64(overlap) / F64(size_a + size_b - overlap) <= 1.0
   }
 
   1.0 - F64(overlap) / F64(size_a + size_b - overlap)
