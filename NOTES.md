@@ -18,7 +18,9 @@
 4. The corrected distance from A to B is the corrected distance from B to A.
 5. A correction is recommended only if it reduces the imbalance without finding fewer of the known
    matches.
-6. Reranking a query only reorders its candidates. None is lost, repeated or made up.
+6. Reranking a query only reorders its candidates. None is lost, repeated or made up. They come
+   with the nearest first, and their distances are finite.
+7. A report tries every method, and each outcome's numbers are those of its own lists.
 
 ## Other rules
 - Equal corrected distances are ordered by the original ones. If those tie too, a list takes the
@@ -27,6 +29,7 @@
 - Rounding doesn't break a tie in a correction's formula. In local scaling that has a limit: it
   holds for distances that are whole numbers from minus to plus a billion, or halves, quarters and
   so on of those. Others, such as 0.1, are rounded as they're added, and the last digit may decide.
+- Hubs that are equally popular come in the order of their item numbers.
 - A known match has a direction: it's found if the partner is in the item's list.
 - Of the corrections that help, the one that finds the most matches is recommended. A tie goes to
   the smaller surplus, and then to the earlier method in the README's table.

@@ -77,17 +77,44 @@ seconds and 2 GB for 10,000 items.
 ## What's proved
 - Appearance counts add up exactly to the total length of the lists. Each is the number of times
   that its item is listed, and the hubs, the orphans and the surplus are those that the counts give.
+  The hubs come with the most popular first, and the orphans in order. That holds for `Imbalance.of`,
+  and for each outcome of a report and its own lists.
 - No item is its own neighbor, and no list names an item twice.
-- Each list from `neighbor_lists` or `correct`, and each of a report's original lists, is in order
-  and leaves out no item that's nearer than one in it.
-- Corrected distances are finite, and the same in both directions.
+- Each list from `neighbor_lists`, `correct` or `analyze`, including those of `report.best()`, has
+  the size that you asked for, is in order, and leaves out no item that's nearer than one in it.
+  Equal corrected distances are ordered by the original ones.
+- A report has an outcome for every method, with the lists and the adjustment that `correct` gives.
+  Each outcome's `matches_found` is the number of known matches in its lists.
+- Corrected distances are finite, and the same in both directions. Those of mutual proximity and of
+  shared reciprocal neighbors are from 0 to 1.
 - A correction is recommended only if its lists have a smaller surplus than the original lists and
-  hold no fewer of the known matches. If any correction does that, one is recommended.
-- Reranking returns each of its candidates exactly once.
+  hold no fewer of the known matches. If any correction does that, one is recommended: the one with
+  the most matches, then the smallest surplus, then the earliest in the table above. `best()` is
+  that one, or else the original.
+- Reranking accepts every valid query, and returns each of its candidates exactly once, with a
+  finite distance, the nearest first. A tie goes to the original distance, and then to the lower
+  item number. That holds for any adjustment, even one that was read from a damaged file.
+- The parts of a fitted adjustment fit together, in the ways that are checked when one is read.
+- `Distances.from_rows` accepts just the square, symmetric matrices that are finite off the
+  diagonal, and keeps their distances.
 
-The proofs cover calls that return. That no formula produces an infinity is checked on every call.
+**Where the proofs stop.** They cover calls that return, and rely on the claims of Stet's own
+libraries. They take the corrected distances as they're computed, so they don't show that a formula
+is right, or that two distances which should be equal are. `Distances.by` is proved to keep what it
+measures only for the measures that this package and its demo give it.
 
-The rest is only tested: the three formulas, against plain versions and cases worked by hand; that a
-report's corrected lists and counts are those of `correct` and `Imbalance.of`; reading a matrix; how
-ties are settled; which of several helpful corrections is chosen; the order of the hubs; the
-skewness; the distances and the order that reranking gives; and saving.
+**Checked at run time.** That fitting a correction produces no infinity is checked on every call.
+That a saved adjustment's parts fit together is checked each time that one is read. For shared
+reciprocal neighbors, that takes longer as the neighborhood grows: with 10,000 items, about 3 ms for
+a neighborhood of 20, and 0.6 seconds for one of 500.
+
+**Only tested.**
+- The three formulas, for the collection and for queries, against plain versions and cases worked
+  by hand, and that each method uses its own.
+- That rounding doesn't break a tie in a formula, against exact arithmetic. NOTES.md gives the limit.
+- The order of a list's items when both their distances tie.
+- That a shortlist gets the full query's distances, and that the original outcome's adjustment
+  leaves a query's distances alone.
+- Which known matches are refused, the default neighborhood, `from_rows_averaged`, `surplus_share`
+  and the skewness.
+- That a saved adjustment reads back as it was.
