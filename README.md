@@ -77,8 +77,8 @@ seconds and 2 GB for 10,000 items.
 ## What's proved
 - Appearance counts add up exactly to the total length of the lists. Each is the number of times
   that its item is listed, and the hubs, the orphans and the surplus are those that the counts give.
-  The hubs come with the most popular first, and the orphans in order. That holds for `Imbalance.of`,
-  and for each outcome of a report and its own lists.
+  The hubs come with the most popular first, and the orphans in order. That holds for
+  `Imbalance.of`, and for each outcome of a report and its own lists.
 - No item is its own neighbor, and no list names an item twice.
 - Each list from `neighbor_lists`, `correct` or `analyze`, including those of `report.best()`, has
   the size that you asked for, is in order, and leaves out no item that's nearer than one in it.
@@ -111,7 +111,7 @@ a neighborhood of 20, and 0.6 seconds for one of 500.
 **Only tested.**
 - The three formulas, for the collection and for queries, against plain versions and cases worked
   by hand, and that each method uses its own.
-- That rounding doesn't break a tie in a formula, against exact arithmetic. NOTES.md gives the limit.
+- That rounding doesn't break a tie in a formula, against exact arithmetic. NOTES.md has the limit.
 - The order of a list's items when both their distances tie.
 - That a shortlist gets the full query's distances, and that the original outcome's adjustment
   leaves a query's distances alone.
