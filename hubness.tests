@@ -145,3 +145,16 @@ test "local scaling keeps a tie in a report, and for a query" {
   expect ranked.map(neighbor => neighbor.item) == [1, 0, 2, 3]
   expect ranked[0].distance == ranked[1].distance
 }
+
+test "a copy of an item finds it, when the item's two neighbors tie" {
+  options = Options { list_size: 1, neighborhood: 1 }
+  corrected = correct(on_line([2.0, 3.0, 4.0]), :shared_reciprocal, options)
+  expect corrected.adjustment.rerank([1.0, 0.0, 1.0])[0].item == 1
+}
+
+test "twins list each other, when a neighborhood has room for just one of them" {
+  // The three nearest to item 2 are items 3 and 4, and either twin.
+  options = Options { list_size: 1, neighborhood: 3 }
+  corrected = correct(on_line([0.0, 0.0, 4.0, 5.0, 7.0]), :shared_reciprocal, options)
+  expect corrected.lists.items()[..2] == [[1], [0]]
+}
