@@ -1,3 +1,4 @@
+import random
 import ./src/samples { Sample, noisy_pairs, on_line }
 
 test "a list needs at least one neighbor, and can't need more than there are" {
@@ -157,4 +158,46 @@ test "twins list each other, when a neighborhood has room for just one of them" 
   options = Options { list_size: 1, neighborhood: 3 }
   corrected = correct(on_line([0.0, 0.0, 4.0, 5.0, 7.0]), :shared_reciprocal, options)
   expect corrected.lists.items()[..2] == [[1], [0]]
+}
+
+test "numbering the items another way changes no corrected distance" (
+  sample: Sample,
+  query_levels: [u8; 24],
+  seed: u32,
+) {
+  count = sample.item_count
+  original = sample.distances()
+  query = List.filled_by(count, item => F64(Int(query_levels[item]) % sample.level_count - 2))
+  var rng = random.new(seed), was = List.filled_by(count, item => item)
+  rng.shuffle(edit was)
+  renumbered = Distances.by(count, (a, b) => original.between(was[a], was[b]))
+  options = Options { list_size: 1, neighborhood: sample.list_size() }
+  for method in Method.all {
+    before = correct(original, method, options)
+    after = correct(renumbered, method, options)
+    expect after.distances
+      == Distances.by(count, (a, b) => before.distances.between(was[a], was[b]))
+
+    by_item = before.adjustment.rerank(query).sorted_by(neighbor => neighbor.item)
+    for neighbor in after.adjustment.rerank(was.map(item => query[item])) {
+      expect neighbor.distance == by_item[was[neighbor.item]].distance
+    }
+  }
+}
+
+test "nothing comes before an exact copy, in a list or for a query" (sample: Sample) {
+  original = sample.on_grid()
+  options = Options { list_size: sample.item_count - 1, neighborhood: sample.list_size() }
+  for method in Method.all {
+    corrected = correct(original, method, options)
+    for item, list in corrected.lists.neighbors {
+      query = List.filled_by(sample.item_count, other => original.between(item, other))
+      expect has_copies_first(list) and has_copies_first(corrected.adjustment.rerank(query))
+    }
+  }
+}
+
+fn has_copies_first(ranked: [Neighbor]) -> Bool {
+  copy_count = ranked.count(neighbor => neighbor.original_distance == 0.0)
+  ranked[..copy_count].all(neighbor => neighbor.original_distance == 0.0)
 }

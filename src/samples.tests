@@ -25,6 +25,17 @@ pub fn Sample.distances(self) -> Distances {
 // Any size that this collection allows.
 pub fn Sample.list_size(self) -> Int { 1 + Int(@size_choice) % (@item_count - 1) }
 
+// Distances along the streets of a small grid. They often tie, and some items are on the same spot.
+pub fn Sample.on_grid(self) -> Distances {
+  var rng = random.new(@seed)
+  width = 1 + @level_count % 8
+  spots = List.filled_by(@item_count, _ => (rng.below(width), rng.below(width)))
+  Distances.by(
+    @item_count,
+    (a, b) => F64((spots[a].0 - spots[b].0).abs() + (spots[a].1 - spots[b].1).abs()),
+  )
+}
+
 // Item 0 is at 1 from every other item, and they're at 2 from each other.
 pub fn star(item_count: Size) -> Distances {
   Distances.by(item_count, (a, _) => if a == 0 { 1.0 } else { 2.0 })
