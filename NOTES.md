@@ -21,6 +21,7 @@
 6. Reranking a query only reorders its candidates. None is lost, repeated or made up. They come
    with the nearest first, and their distances are finite.
 7. A report tries every method, and each outcome's numbers are those of its own lists.
+8. No corrected distance depends on how the items are numbered.
 
 ## Other rules
 - Equal corrected distances are ordered by the original ones. If those tie too, a list takes the
@@ -29,6 +30,8 @@
 - Rounding doesn't break a tie in a correction's formula. In local scaling that has a limit: it
   holds for distances that are whole numbers from minus to plus a billion, or halves, quarters and
   so on of those. Others, such as 0.1, are rounded as they're added, and the last digit may decide.
+- In shared reciprocal neighbors, items that tie for the last places in a neighborhood, and don't
+  all fit, are all left out. That goes for a query's neighborhood too.
 - Hubs that are equally popular come in the order of their item numbers.
 - A known match has a direction: it's found if the partner is in the item's list.
 - Of the corrections that help, the one that finds the most matches is recommended. A tie goes to

@@ -48,7 +48,7 @@ fn fit(method: Method, original: Distances, neighborhood: Int) -> (Distances, Mo
       (model.correct(original), :mutual_proximity(model))
     }
     :shared_reciprocal => {
-      model = SharedReciprocal.fit(find_lists(original, original, neighborhood))
+      model = SharedReciprocal.fit(original, neighborhood)
       (model.correct(), :shared_reciprocal(model))
     }
   }

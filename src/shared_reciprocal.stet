@@ -4,17 +4,21 @@
 // Two items are reciprocal neighbors if each is in the other's neighborhood. An item's circle is
 // itself and its reciprocal neighbors. A hub returns few of the listings that it gets, so its
 // circle is no larger than any other can be. A pair is judged by how much their circles overlap.
+//
+// Items that tie for the last places in a neighborhood, and don't all fit, are all left out. Taking
+// some would let their numbers decide. Taking all would make one great circle of the items that are
+// related to nothing, and so equally far from everything.
 
 import bytes { Bytes }
 import json { Json }
 import parallel
 import ./distances { Distances }
-import ./lists { Lists, Neighbor, are_candidates }
+import ./lists { Neighbor, are_candidates, find_lists, has_no_repeats }
 
 pub type SharedReciprocal {
   neighborhood: Size,
 
-  // For each item, the distance to the farthest one in its neighborhood.
+  // For each item, the greatest distance that's within its neighborhood.
   radii: List<F64>,
   circles: List<List<Int>>,
 }
@@ -41,8 +45,14 @@ spec fn has_each_once(circle: [Int]) -> Bool {
 
 pub SharedReciprocal is Json, Bytes
 
-pub fn SharedReciprocal.fit(neighborhoods: Lists) -> SharedReciprocal {
-  lists = neighborhoods.items()
+pub fn SharedReciprocal.fit(original: Distances, neighborhood: Int) -> SharedReciprocal {
+  require 1 <= neighborhood < original.item_count()
+
+  // One more than a neighborhood holds shows whether there's a tie at its edge.
+  nearest = find_lists(original, original, min(neighborhood + 1, original.item_count() - 1))
+  lists = nearest.neighbors.map(list => neighborhood_in(list, neighborhood).map(near => near.item))
+  prove every item, list in lists { has_each_once(list) and not list.has(item) }
+
   sets = lists.map(list => Set.of(list))
   circles = List.filled_by(
     lists.size,
@@ -63,9 +73,29 @@ pub fn SharedReciprocal.fit(neighborhoods: Lists) -> SharedReciprocal {
 
   prove every item, circle in circles { is_in(item, circle) }
 
-  neighborhood = neighborhoods.list_size
-  radii = neighborhoods.neighbors.map(list => list[neighborhood - 1].original_distance)
+  radii = nearest.neighbors.map(list => radius_in(list, neighborhood))
   SharedReciprocal { neighborhood, radii, circles }
+}
+
+// The first `size` of `nearest`, which is in order, without any that tie with the next one.
+fn neighborhood_in(nearest: [Neighbor], size: Size) -> List<Neighbor> {
+  claim result.size <= size
+  claim every near in result {
+    any given in nearest { identical(near, given) }
+  }
+
+  claim if has_no_repeats(nearest) { has_no_repeats(result) }
+
+  next = nearest.get(size) else return copy nearest
+  nearest[..size].filter(near => near.original_distance < next.original_distance)
+}
+
+// A neighborhood reaches to its last place, or stops just short of a tie that it left out.
+fn radius_in(nearest: [Neighbor], size: Size) -> F64 {
+  require 1 <= size <= nearest.size
+
+  last = nearest[size - 1].original_distance
+  if nearest.get(size)?.original_distance == last { last.nextafter(-F64.max_value()) } else { last }
 }
 
 pub fn SharedReciprocal.item_count(self) -> Size { @circles.size }
@@ -91,7 +121,7 @@ pub fn SharedReciprocal.correct_query(self, candidates: [Neighbor]) -> List<F64>
 
   claim result.size == candidates.size and every distance in result { 0.0 <= distance <= 1.0 }
 
-  reciprocal = candidates.first_items(@neighborhood + 1)
+  reciprocal = neighborhood_in(candidates, @neighborhood + 1)
     .filter(candidate => candidate.original_distance <= @radii[candidate.item])
     .map(candidate => candidate.item)
 

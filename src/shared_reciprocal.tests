@@ -1,10 +1,23 @@
-import ./lists { find_lists }
 import ./samples { Sample, on_line, row_of }
 
 fn corrected(original: Distances, neighborhood: Int) -> Distances {
   require 1 <= neighborhood < original.item_count()
 
-  SharedReciprocal.fit(find_lists(original, original, neighborhood)).correct()
+  SharedReciprocal.fit(original, neighborhood).correct()
+}
+
+// Whether a neighborhood of `size` has room for all the distances in `row` up to `distance`.
+fn has_room(row: [F64], distance: F64, size: Int) -> Bool {
+  row.count(other => other <= distance) <= size
+}
+
+fn circle_of(item: Int, original: Distances, size: Int) -> Set<Int> {
+  Set.of(List.filled_by(original.item_count(), other => other).filter(other => {
+    other == item
+      or [item, other].all(
+        end => has_room(row_of(end, original), original.between(item, other), size)
+      )
+  }))
 }
 
 test "a pair is as near as their circles are alike" {
@@ -17,12 +30,17 @@ test "a pair is as near as their circles are alike" {
   expect distances.between(0, 3) == 1.0 and distances.between(3, 4) == 1.0
 }
 
+test "a tie that doesn't fit in a neighborhood is left out of it" {
+  // Item 1 has room for just one of items 0 and 2.
+  original = on_line([2.0, 3.0, 4.0])
+  expect SharedReciprocal.fit(original, 1).circles == [[0], [1], [2]]
+  expect SharedReciprocal.fit(original, 2).circles.all(circle => circle.size == 3)
+}
+
 test "it agrees with intersecting the sets" (sample: Sample) {
   original = sample.distances()
-  lists = find_lists(original, original, sample.list_size()).items()
   items = List.filled_by(sample.item_count, item => item)
-  circles =
-    items.map(a => Set.of(items.filter(b => a == b or (lists[a].has(b) and lists[b].has(a)))))
+  circles = items.map(item => circle_of(item, original, sample.list_size()))
   distances = corrected(original, sample.list_size())
   for b in items {
     for a in 0..b {
@@ -40,12 +58,14 @@ test "a query's distances agree with putting it in the sets" (sample: Sample, si
   if query < 2 { return }
   original = Distances.by(query, (a, b) => all.between(a, b))
   size = 1 + Int(size_choice) % (query - 1)
-  neighborhoods = find_lists(original, original, size)
-  lists = neighborhoods.items()
   items = List.filled_by(query, item => item)
   by_distance = items.sorted_by(item => all.between(query, item))
-  joined = by_distance.first_items(size + 1).filter(item => {
-    all.between(query, item) <= row_of(item, original).sorted()[size - 1]
+  joined = items.filter(item => {
+    distance = all.between(query, item)
+    row = row_of(item, original)
+    has_room(row_of(query, all), distance, size + 1)
+      and has_room(row, distance, size)
+      and distance <= row.sorted()[size - 1]
   })
 
   candidates = by_distance.map(item => Neighbor {
@@ -54,10 +74,10 @@ test "a query's distances agree with putting it in the sets" (sample: Sample, si
     original_distance: all.between(query, item),
   })
 
-  distances = SharedReciprocal.fit(neighborhoods).correct_query(candidates)
+  distances = SharedReciprocal.fit(original, size).correct_query(candidates)
   query_circle = Set.of(joined + [query])
   for at, item in by_distance {
-    var circle = Set.of(lists[item].filter(other => lists[other].has(item)) + [item])
+    var circle = circle_of(item, original, size)
     if joined.has(item) { circle.add(query) }
     expect distances[at]
       == 1.0 - F64(circle.intersection(query_circle).size) / F64(circle.union(query_circle).size)
