@@ -1,3 +1,4 @@
+import json
 import ./samples { Sample, on_line, row_of }
 
 fn corrected(original: Distances, neighborhood: Int) -> Distances {
@@ -82,4 +83,13 @@ test "a query's distances agree with putting it in the sets" (sample: Sample, si
     expect distances[at]
       == 1.0 - F64(circle.intersection(query_circle).size) / F64(circle.union(query_circle).size)
   }
+}
+
+// A reader that searches a circle for each of its members runs out of the steps that a test gets.
+test "large circles are read back without delay" {
+  members = json.encode(List.filled_by(2000, item => item))
+  radii = json.encode(List.filled(2000, 1.0))
+  circles = List.filled(2000, members).join(",")
+  saved = "\{\"neighborhood\":1999,\"radii\":{radii},\"circles\":[{circles}]}"
+  expect json.decode<SharedReciprocal>(saved).item_count() == 2000
 }
