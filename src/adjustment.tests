@@ -226,3 +226,23 @@ test "local scaling gives a query the formula's distances" (sample: Sample, size
     expect (neighbor.distance - csls / 4.0).abs() < 1e-9
   }
 }
+
+// Only the model, since correcting the collection's own distances is the slow part of a fit.
+fn model_of(method: Method, distances: Distances, neighborhood: Int) -> Model {
+  require 1 <= neighborhood < distances.item_count()
+
+  match method {
+    :local_scaling =>
+      :local_scaling(LocalScaling.fit(lists.find_lists(distances, distances, neighborhood)))
+    :mutual_proximity => :mutual_proximity(MutualProximity.fit(distances))
+    :shared_reciprocal => :shared_reciprocal(SharedReciprocal.fit(distances, neighborhood))
+  }
+}
+
+// A test's limit on its steps allows work for each pair of these items, and not for each triple.
+test "saving and reading take work in proportion to what's saved, at the largest neighborhood" {
+  distances = Distances.by(2000, (_, _) => 1.0)
+  adjustment = of_model(model_of(each(Method.all), distances, 1999))
+  expect bytes.try_decode<Adjustment>(bytes.encode(adjustment)) == adjustment
+  expect json.try_decode<Adjustment>(json.encode(adjustment)) == adjustment
+}
