@@ -196,6 +196,12 @@ test "what the first release saved is still read" {
   expect bytes.try_decode<Adjustment>(saved) == fitted(:shared_reciprocal, distances, 2)
 }
 
+test "circles are still written as the first release wrote them, so it can read them" {
+  adjustment = fitted(:shared_reciprocal, on_line([0.0, 1.0, 3.0, 7.0]), 2)
+  expect json.encode(adjustment) == saved_as_json(:shared_reciprocal)
+  expect codec.hex(bytes.encode(adjustment)) == circles_saved_as_hex
+}
+
 test "bytes with any bit flipped are refused, or still give finite distances" {
   saved = bytes.encode(fitted(each(Method.all), on_line([0.0, 1.0, 2.5, 7.0]), 2))
   var refused = 0
