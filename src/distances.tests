@@ -32,3 +32,8 @@ test "averaging the largest distances doesn't overflow" {
   far = F64.max_value()
   expect Distances.from_rows_averaged([[0.0, far], [far, 0.0]]).between(0, 1) == far
 }
+
+test "averaging the smallest distance with itself doesn't lose it" {
+  near = F64.from_bits(1)
+  expect Distances.from_rows_averaged([[0.0, near], [near, 0.0]]).between(0, 1) == near
+}
