@@ -37,3 +37,13 @@ test "averaging the smallest distance with itself doesn't lose it" {
   near = F64.from_bits(1)
   expect Distances.from_rows_averaged([[0.0, near], [near, 0.0]]).between(0, 1) == near
 }
+
+test "two directions give their exact mean, rounded once, at any scale" (there: u32, back: u32) {
+  for unit in [F64.from_bits(1), 1.0, (2.0).powi(992)] {
+    for signed in [unit, -unit] {
+      rows: List<List<F64>> = [[0.0, F64(there) * signed], [F64(back) * signed, 0.0]]
+      expect Distances.from_rows_averaged(rows).between(0, 1)
+        == F64(Int(there) + back) / 2.0 * signed
+    }
+  }
+}
