@@ -62,9 +62,12 @@ pub fn Distances.from_rows(rows: [List<F64>]) -> Distances fails Problem {
 // rounding, and uses their mean. Its diagonal is ignored.
 pub fn Distances.from_rows_averaged(rows: [List<F64>]) -> Distances fails Problem {
   check_matrix(rows)
+  Distances.by(rows.size, (a, b) => midpoint(rows[a][b], rows[b][a]))
+}
 
-  // Halving first keeps the sum from overflowing.
-  Distances.by(rows.size, (a, b) => rows[a][b] / 2.0 + rows[b][a] / 2.0)
+// Halving first would round the smallest numbers, so that's only for a sum that overflows.
+fn midpoint(a: F64, b: F64) -> F64 {
+  if (a + b).is_finite() { (a + b) / 2.0 } else { a / 2.0 + b / 2.0 }
 }
 
 // It's square, and finite off its diagonal.
