@@ -119,8 +119,8 @@ fn neighborhood_in(nearest: [Neighbor], size: Size) -> List<Neighbor> {
 
   claim if has_no_repeats(nearest) { has_no_repeats(result) }
 
-  next = nearest.get(size) else return copy nearest
-  nearest[..size].filter(near => near.original_distance < next.original_distance)
+  next_distance = nearest.get(size)?.original_distance
+  nearest.first_items(size).filter(near => near.original_distance != next_distance)
 }
 
 // A neighborhood reaches to its last place, or stops just short of a tie that it left out.
