@@ -77,6 +77,26 @@ test "a shortlist of the nearest items gets the full query's distances" (seed: u
   }
 }
 
+test "a shortlist with ties gets the full query's distances, unless it splits one" (
+  sample: Sample,
+  size_choice: u8,
+) {
+  all = sample.distances()
+  count = sample.item_count - 1
+  if count < 2 { return }
+  size = 1 + Int(size_choice) % (count - 1)
+  query = row_of(count, all)
+  farthest = query.sorted()[size]
+  shortlist = List
+    .filled_by(count, item => Candidate { item, distance: query[item] })
+    .filter(given => given.distance <= farthest)
+  for method in Method.all {
+    adjustment = fitted(method, Distances.by(count, (a, b) => all.between(a, b)), size)
+    expect adjustment.rerank_shortlist(shortlist)
+      == adjustment.rerank(query).filter(neighbor => neighbor.original_distance <= farthest)
+  }
+}
+
 test "a shortlist may be smaller than the neighborhood, or empty" {
   adjustment = fitted(each(Method.all), on_line([0.0, 1.0, 3.0, 7.0]), 3)
   expect adjustment.rerank_shortlist([]) == []
