@@ -4,12 +4,23 @@
 - **Which number is "the imbalance"?** We use the surplus: the list places that items hold beyond
   their fair share (the Robin Hood index, before dividing). It's a whole number, so rounding never
   decides a recommendation. Skewness, the other usual measure, is reported but decides nothing,
-  since it can be high for lists that are almost even.
+  since it can be high for lists that are almost even. A smaller surplus can, rarely, come with more
+  hubs or more orphans.
 - **How popular is a hub?** "Nearly everyone's list" would find none in a large collection, so a hub
-  is an item in more than twice its fair share of the lists.
+  is an item in more than twice its fair share of the lists. But then a small collection has none:
+  with 21 items and lists of 10, an item that's in all 20 other lists isn't a hub.
 - **Can a correction be recommended with no known matches?** We say yes, on the imbalance alone.
+  It may then lose true matches, and nothing says so.
 - **Is "fewer of the known matches" a total?** We say yes, so a recommended correction may lose one
   match if it gains another.
+- **Should nearly equal distances count as a tie in local scaling?** We say no, since any tolerance
+  would be made up. So the same data in tenths can give other lists, and another recommendation.
+- **Should a tie be shared out evenly among the lists?** We use a simple order, given below. If many
+  identical items have consecutive numbers, the rest all list the first few, which become hubs.
+- **Should a large group of identical items be near by shared reciprocal neighbors?** If it doesn't
+  fit in a neighborhood, we put its items at 1, the farthest. They still list each other first.
+- **Should a saved adjustment have a checksum?** It has none, and adding one would change the
+  format. A changed number that stays finite and in order silently changes the rankings.
 
 ## Rules that must always hold
 1. Appearance counts add up exactly to the total length of the lists.
@@ -25,11 +36,11 @@
 
 ## Other rules
 - Equal corrected distances are ordered by the original ones. If those tie too, a list takes the
-  items that follow its own, wrapping around, so that ties don't make hubs of the first items. A
-  query takes the lower item number.
+  items that follow its own, wrapping around. A query takes the lower item number.
 - Rounding doesn't break a tie in a correction's formula. In local scaling that has a limit: it
-  holds for distances that are whole numbers from minus to plus a billion, or halves, quarters and
-  so on of those. Others, such as 0.1, are rounded as they're added, and the last digit may decide.
+  holds for distances that are whole numbers from minus to plus a billion, or are such numbers all
+  divided by the same power of two. Others, such as 0.1, are rounded as they're added, and the last
+  digit may decide.
 - In shared reciprocal neighbors, items that tie for the last places in a neighborhood, and don't
   all fit, are all left out. That goes for a query's neighborhood too.
 - Hubs that are equally popular come in the order of their item numbers.
@@ -40,5 +51,4 @@
 - An adjustment is for the collection that it was fitted to. If that changes, fit a new one.
 - A saved adjustment whose parts don't fit together is refused: sizes that disagree, a number that
   isn't finite, a row of distances that's out of order, or a circle of reciprocal neighbors that
-  lacks its own item, repeats one, is too large or isn't returned. It has no checksum, so a changed
-  number may go unnoticed.
+  lacks its own item, repeats one, is too large or isn't returned.

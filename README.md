@@ -61,18 +61,20 @@ a correction learns from. That's twice the list size by default, or all the othe
 are fewer. Both have to be less than the number of items.
 
 An item's fair share is to be in `list_size` lists. A hub is in more than twice that many, and an
-orphan is in none. The imbalance that decides a recommendation is the *surplus*: the number of list
-places that items hold beyond their fair share.
+orphan is in none. So there can be no hubs unless there are more than `2 * list_size + 1` items. The
+imbalance that decides a recommendation is the *surplus*: the number of list places that items hold
+beyond their fair share.
 
 ## The corrections
 | Method | A pair is near if | Its distances | Its adjustment keeps |
 |-|-|-|-|
-| `:local_scaling` | its distance is small compared with the usual spacing around its two items (CSLS) | are in your units, and negative for a pair that's nearer than usual | a number for each item |
+| `:local_scaling` | its distance is small compared with the usual spacing around its two items (CSLS) | are half of what the distance exceeds that spacing by, so negative for a pair that's nearer than usual | a number for each item |
 | `:mutual_proximity` | each item ranks the other highly | are from 0 to 1 | each item's distances to all the others |
 | `:shared_reciprocal` | its items share reciprocal neighbors, which suits groups more than pairs | are from 0 to 1 | a neighborhood for each item |
 
 Time and memory grow with the square of the number of items. On four cores, `analyze` takes about 2
-seconds and 2 GB for 10,000 items.
+seconds and 2 GB for 10,000 items. A neighborhood in the thousands is slower: 10 to 20 seconds for
+one of 2,000, and a minute for one of 5,000.
 
 ## What's proved
 - Appearance counts add up exactly to the total length of the lists. Each is the number of times
@@ -94,7 +96,7 @@ seconds and 2 GB for 10,000 items.
 - Reranking accepts every valid query, and returns each of its candidates exactly once, with a
   finite distance, the nearest first. A tie goes to the original distance, and then to the lower
   item number. That holds for any adjustment, even one that was read from a damaged file.
-- The parts of a fitted adjustment fit together, in the ways that are checked when one is read.
+- The parts of a fitted adjustment fit together, in the ways that NOTES.md lists for a saved one.
 - `Distances.from_rows` accepts just the square, symmetric matrices that are finite off the
   diagonal, and keeps their distances.
 
@@ -103,18 +105,21 @@ libraries. They take the corrected distances as they're computed, so they don't 
 is right, or that two distances which should be equal are. `Distances.by` is proved to keep what it
 measures only for the measures that this package and its demo give it.
 
-**Checked at run time.** That fitting a correction produces no infinity is checked on every call.
-That a saved adjustment's parts fit together is checked each time that one is read. For shared
-reciprocal neighbors, that takes longer as the neighborhood grows: with 10,000 items, about 3 ms for
-a neighborhood of 20, and 0.6 seconds for one of 500.
+**Checked at run time.** That fitting a correction produces no infinity, and parts whose sizes
+agree, is checked on every call. That a saved adjustment's parts fit together is checked each time
+that one is read, in time that grows with its size. It has no checksum.
 
 **Only tested.**
 - The three formulas, for the collection and for queries, against plain versions and cases worked
   by hand, and that each method uses its own.
 - That rounding doesn't break a tie in a formula, against exact arithmetic. NOTES.md has the limit.
 - The order of a list's items when both their distances tie.
-- That a shortlist gets the full query's distances, and that the original outcome's adjustment
-  leaves a query's distances alone.
+- That no corrected distance depends on how the items are numbered.
+- That nothing is ranked before an exact copy. In local scaling that needs distances that obey the
+  triangle inequality, which squared ones don't.
+- That a shortlist gets the full query's distances, if it's longer than a neighborhood and all the
+  items that it leaves out are farther.
+- That the original outcome's adjustment leaves a query's distances alone.
 - Which known matches are refused, the default neighborhood, `from_rows_averaged`, `surplus_share`
   and the skewness.
 - That a saved adjustment reads back as it was.
