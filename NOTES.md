@@ -15,6 +15,8 @@
   match if it gains another.
 - **Should nearly equal distances count as a tie in local scaling?** We say no, since any tolerance
   would be made up. So the same data in tenths can give other lists, and another recommendation.
+- **Should an exact copy always come first?** Local scaling follows its formula, so with squared
+  distances it may not: for items at 0, 1 and -10, a query at 0 gets the item at 1.
 - **Should a tie be shared out evenly among the lists?** We use a simple order, given below. If many
   identical items have consecutive numbers, the rest all list the first few, which become hubs.
 - **Should a large group of identical items be near by shared reciprocal neighbors?** If it doesn't
