@@ -1,5 +1,5 @@
 import random
-import ./src/samples { Sample, noisy_pairs, on_line }
+import ./src/samples { Sample, noisy_pairs, on_line, partial_star }
 
 test "a list needs at least one neighbor, and can't need more than there are" {
   distances = on_line([0.0, 1.0, 3.0])
@@ -86,6 +86,16 @@ test "with the default options and no matches, the imbalance alone decides" {
   expect report.best().lists.list_size == 10 and report.best().matches_found == 0
   expect report.best().imbalance.surplus
     == report.corrections.map(outcome => outcome.imbalance.surplus).min()
+}
+
+test "a report names the hubs of a small collection, in corrected lists too" {
+  report = analyze(partial_star(21, 18))
+  expect report.original.imbalance.hubs == [0] and report.recommended() is none
+
+  scaled = report.corrections[0]
+  expect scaled.method == :local_scaling
+  expect [19, 20, 0].map(item => scaled.imbalance.appearances[item]) == [19, 19, 18]
+  expect scaled.imbalance.hubs == [19, 20, 0]
 }
 
 test "a report has what each correction gives by itself" (sample: Sample) {

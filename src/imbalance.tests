@@ -1,6 +1,6 @@
 import ./distances { Distances }
 import ./lists { find_lists }
-import ./samples { Sample, on_line, star }
+import ./samples { Sample, on_line, partial_star, star }
 
 fn imbalance_of(distances: Distances, list_size: Int) -> Imbalance {
   Imbalance.of(find_lists(distances, distances, list_size))
@@ -16,8 +16,32 @@ test "the center of a star is a hub, and most of its points are orphans" {
   expect imbalance.skewness.is_near(1.2909944487, 1e-9)
 }
 
-test "exactly twice the fair share doesn't make a hub" {
-  expect imbalance_of(star(3), 1).hubs == []
+test "an item that's in every other list of a small collection is a hub" {
+  imbalance = imbalance_of(star(21), 10)
+  expect imbalance.appearances == [20] + List.filled(10, 10) + List.filled(10, 9)
+  expect imbalance.hubs == [0] and imbalance.orphans == [] and imbalance.surplus == 10
+
+  smallest = imbalance_of(star(3), 1)
+  expect smallest.appearances == [2, 1, 0] and smallest.hubs == [0]
+}
+
+fn hubs_of_star(item_count: Size, near_count: Int) -> List<Int> {
+  imbalance_of(partial_star(item_count, near_count), 10).hubs
+}
+
+test hubs_of_star {
+  21, 18  => [0]  // This is exactly nine tenths of the other lists.
+  21, 17  => []
+  22, 19  => [0]
+  22, 18  => []   // Nine tenths of 21 isn't rounded down.
+  11, 10  => []   // Every item is in all the other lists, which is just its fair share.
+  100, 21 => [0]  // This is more than twice the fair share.
+  100, 20 => []
+}
+
+test "exactly twice the fair share isn't enough by itself to make a hub" {
+  imbalance = imbalance_of(on_line([0.0, 1.0, 3.0, 7.0]), 1)
+  expect imbalance.appearances == [1, 2, 1, 0] and imbalance.hubs == []
   expect imbalance_of(star(4), 1).hubs == [0]
 }
 

@@ -37,8 +37,11 @@ pub fn Sample.on_grid(self) -> Distances {
 }
 
 // Item 0 is at 1 from every other item, and they're at 2 from each other.
-pub fn star(item_count: Size) -> Distances {
-  Distances.by(item_count, (a, _) => if a == 0 { 1.0 } else { 2.0 })
+pub fn star(item_count: Size) -> Distances { partial_star(item_count, item_count - 1) }
+
+// The same, but only items 1 to `near_count` are at 1 from item 0. The rest are at 3 from it.
+pub fn partial_star(item_count: Size, near_count: Int) -> Distances {
+  Distances.by(item_count, (a, b) => if a != 0 { 2.0 } else if b <= near_count { 1.0 } else { 3.0 })
 }
 
 // The distances from one item to all the others.
