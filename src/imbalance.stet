@@ -28,6 +28,14 @@ pub type Imbalance {
 pub fn Imbalance.of(lists: Lists) -> Imbalance {
   claim result.describes(lists)
 
+  // However small the collection, an item that all the others list is named, if they had a choice.
+  claim every item, count in result.appearances {
+    if lists.list_size < count == lists.neighbors.size - 1 { result.hubs.has(item) }
+  }
+
+  // Even lists raise no alarm.
+  claim if result.appearances.all(count => count == lists.list_size) { result.hubs.is_empty() }
+
   fair_share = lists.list_size
   appearances = count_appearances(lists)
   items = List.filled_by(appearances.size, item => item)
@@ -50,11 +58,18 @@ pub spec fn Imbalance.describes(self, lists: Lists) -> Bool {
     and @appearances.sum() == lists.neighbors.sum(list => list.size)
     and (every item, count in @appearances { count == places_of(item, lists.neighbors) })
     and (every item, count in @appearances {
-      @hubs.has(item) == (count > 2 * lists.list_size) and @orphans.has(item) == (count == 0)
+      @hubs.has(item) == makes_a_hub(count, lists) and @orphans.has(item) == (count == 0)
     })
     and (every item in @hubs + @orphans { 0 <= item < lists.neighbors.size })
     and @surplus == surplus_of(lists)
     and @has_items_in_order()
+}
+
+// More than twice the fair share is enough. So is nine tenths of the other items' lists, unless
+// that's no more than the fair share.
+spec fn makes_a_hub(count: Int, lists: Lists) -> Bool {
+  if count <= lists.list_size { return false }
+  count > 2 * lists.list_size or count >= (9 * (lists.neighbors.size - 1)).ceil_div(10)
 }
 
 // These orders are strict, so no hub or orphan is named twice.
