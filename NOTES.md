@@ -6,9 +6,6 @@
   decides a recommendation. Skewness, the other usual measure, is reported but decides nothing,
   since it can be high for lists that are almost even. A smaller surplus can, rarely, come with more
   hubs or more orphans.
-- **How popular is a hub?** "Nearly everyone's list" would find none in a large collection, so a hub
-  is an item in more than twice its fair share of the lists. But then a small collection has none:
-  with 21 items and lists of 10, an item that's in all 20 other lists isn't a hub.
 - **Can a correction be recommended with no known matches?** We say yes, on the imbalance alone.
   It may then lose true matches, and nothing says so.
 - **Is "fewer of the known matches" a total?** We say yes, so a recommended correction may lose one
@@ -35,6 +32,10 @@
    with the nearest first, and their distances are finite.
 7. A report tries every method, and each outcome's numbers are those of its own lists.
 8. No corrected distance depends on how the items are numbered.
+9. An item that's in at least nine tenths of the other items' lists, and in more than its fair
+   share, is named as a hub.
+10. An item with more than twice its fair share is a hub, and one with no more than its fair share
+    never is.
 
 ## Other rules
 - Equal corrected distances are ordered by the original ones. If those tie too, a list takes the

@@ -60,10 +60,15 @@ a similarity. A call that refuses its input fails with a `Problem`, which says w
 a correction learns from. That's twice the list size by default, or all the other items if there
 are fewer. Both have to be less than the number of items.
 
-An item's fair share is to be in `list_size` lists. A hub is in more than twice that many, and an
-orphan is in none. So there can be no hubs unless there are more than `2 * list_size + 1` items. The
-imbalance that decides a recommendation is the *surplus*: the number of list places that items hold
-beyond their fair share.
+An item's fair share is to be in `list_size` lists. It's a hub if either of these is true:
+- It's in more than twice its fair share of the lists.
+- It's in at least nine tenths of the other items' lists, and in more than its fair share. Nine
+  tenths is exact: 18 of 20 is enough, and 18 of 21 isn't.
+
+When a list holds most of the collection, many items can be hubs, and shorter lists say more.
+
+An orphan is in no list. The imbalance that decides a recommendation is the *surplus*: the number of
+list places that items hold beyond their fair share.
 
 ## The corrections
 | Method | A pair is near if | Its distances | Its adjustment keeps |
@@ -79,8 +84,9 @@ one of 2,000, and a minute for one of 5,000.
 ## What's proved
 - Appearance counts add up exactly to the total length of the lists. Each is the number of times
   that its item is listed, and the hubs, the orphans and the surplus are those that the counts give.
-  The hubs come with the most popular first, and the orphans in order. That holds for
-  `Imbalance.of`, and for each outcome of a report and its own lists.
+  So every item that meets the rule above is named as a hub, and no other is. The hubs come with the
+  most popular first, and the orphans in order. That holds for `Imbalance.of`, and for each outcome
+  of a report and its own lists.
 - No item is its own neighbor, and no list names an item twice.
 - Each list from `neighbor_lists`, `correct` or `analyze`, including those of `report.best()`, has
   the size that you asked for, is in order, and leaves out no item that's nearer than one in it.

@@ -8,7 +8,8 @@ pub type Imbalance {
   // For each item, the number of lists that it's in.
   pub readonly appearances: List<Int>,
 
-  // The items with more than twice their fair share, the most popular first.
+  // The items with more than twice their fair share, and those with more than their fair share that
+  // are in at least nine tenths of the other items' lists. The most popular come first.
   pub readonly hubs: List<Int>,
 
   // The items that are in no list, in order.
@@ -39,7 +40,11 @@ pub fn Imbalance.of(lists: Lists) -> Imbalance {
   fair_share = lists.list_size
   appearances = count_appearances(lists)
   items = List.filled_by(appearances.size, item => item)
-  var hubs = items.filter(item => appearances[item] > 2 * fair_share)
+  var hubs = items.filter(item => {
+    count = appearances[item]
+    count > 2 * fair_share or (10 * count >= 9 * (items.size - 1) and count > fair_share)
+  })
+
   hubs.sort_by_int(item => -appearances[item])
   surplus = appearances.sum(count => max(count - fair_share, 0))
   Imbalance {
