@@ -163,6 +163,19 @@ test "a copy of an item finds it, when the item's two neighbors tie" {
   expect corrected.adjustment.rerank([1.0, 0.0, 1.0])[0].item == 1
 }
 
+test "a query that's slightly nearer than a tie joins the neighborhood that left the tie out" {
+  // Item 1 has no room for both of the others, which are at 1 from it.
+  options = Options { list_size: 1, neighborhood: 1 }
+  adjustment = correct(on_line([0.0, 1.0, 2.0]), :shared_reciprocal, options).adjustment
+  to_item_1 = each(0.9999, 1.0.nextafter(0.0))
+  nearer = adjustment.rerank([1.9999, to_item_1, 0.0001])
+  expect nearer.map(neighbor => (neighbor.item, neighbor.distance))
+    == [(2, 1.0 - 2.0 / 3.0), (1, 1.0 - 2.0 / 3.0), (0, 1.0)]
+
+  tied = adjustment.rerank([2.0, 1.0, 0.0])
+  expect tied.map(neighbor => (neighbor.item, neighbor.distance)) == [(2, 0.0), (1, 1.0), (0, 1.0)]
+}
+
 test "twins list each other, when a neighborhood has room for just one of them" {
   // The three nearest to item 2 are items 3 and 4, and either twin.
   options = Options { list_size: 1, neighborhood: 3 }
