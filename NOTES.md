@@ -45,7 +45,9 @@
   divided by the same power of two. Others, such as 0.1, are rounded as they're added, and the last
   digit may decide.
 - In shared reciprocal neighbors, items that tie for the last places in a neighborhood, and don't
-  all fit, are all left out. That goes for a query's neighborhood too.
+  all fit, are all left out. That goes for a query's neighborhood too. A neighborhood that left out
+  a tie takes in a query that's nearer than the tie, however slightly. It doesn't take in one that's
+  level with the tie, unless that's at the lowest finite F64.
 - Hubs that are equally popular come in the order of their item numbers.
 - A known match has a direction: it's found if the partner is in the item's list.
 - Of the corrections that help, the one that finds the most matches is recommended. A tie goes to

@@ -102,6 +102,9 @@ one of 2,000, and a minute for one of 5,000.
 - Reranking accepts every valid query, and returns each of its candidates exactly once, with a
   finite distance, the nearest first. A tie goes to the original distance, and then to the lower
   item number. That holds for any adjustment, even one that was read from a damaged file.
+- In shared reciprocal neighbors, the radius that's worked out for a neighborhood reaches every
+  distance that's nearer than its last place, however slightly, and none that's farther. That the
+  adjustment keeps that radius, and judges queries by it, is only tested.
 - The parts of a fitted adjustment fit together, in the ways that NOTES.md lists for a saved one.
 - `Distances.from_rows` accepts just the square, symmetric matrices that are finite off the
   diagonal, and keeps their distances.
@@ -121,6 +124,8 @@ that one is read, in time that grows with its size. It has no checksum.
 - That rounding doesn't break a tie in a formula, against exact arithmetic. NOTES.md has the limit.
 - The order of a list's items when both their distances tie.
 - That no corrected distance depends on how the items are numbered.
+- That mutual proximity and shared reciprocal neighbors tell apart distances that differ however
+  slightly, in the collection and for a query.
 - That nothing is ranked before an exact copy. In local scaling that needs distances that obey the
   triangle inequality, which squared ones don't.
 - That a shortlist gets the full query's distances, if it's longer than a neighborhood and all the

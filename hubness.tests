@@ -208,6 +208,37 @@ test "numbering the items another way changes no corrected distance" (
   }
 }
 
+// This squeezes a sample's distances onto consecutive F64s, so a margin of any size would show.
+test "the corrections that go by rank tell apart distances that differ however slightly" (
+  sample: Sample,
+  query_levels: [u8; 24],
+) {
+  count = sample.item_count
+  wide = sample.distances()
+  query = List.filled_by(count, item => F64(Int(query_levels[item]) % sample.level_count - 2))
+  options = Options { list_size: 1, neighborhood: sample.list_size() }
+  for lowest in [-1e300, -1.0, -F64.from_bits(2), 1e-9, 1.0, 1e300] {
+    var steps: List<F64> = [lowest]
+    for at in 1..sample.level_count { steps.push(steps[at - 1].nextafter(F64.max_value())) }
+    narrow = Distances.by(count, (a, b) => squeezed(wide.between(a, b), steps))
+    for method in [Method.mutual_proximity, Method.shared_reciprocal] {
+      before = correct(wide, method, options)
+      after = correct(narrow, method, options)
+      expect after.distances == before.distances
+      expect after.adjustment.rerank(query.map(distance => squeezed(distance, steps)))
+        == before.adjustment.rerank(query).map(neighbor => Neighbor {
+          ..neighbor,
+          original_distance: squeezed(neighbor.original_distance, steps),
+        })
+    }
+  }
+}
+
+// A sample's distances are whole numbers from -2.
+fn squeezed(distance: F64, steps: [F64]) -> F64 {
+  steps[(distance.to_int() else panic("not a whole number")) + 2]
+}
+
 test "nothing comes before an exact copy, in a list or for a query" (sample: Sample) {
   original = sample.on_grid()
   options = Options { list_size: sample.item_count - 1, neighborhood: sample.list_size() }

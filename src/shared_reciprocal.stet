@@ -127,6 +127,21 @@ fn neighborhood_in(nearest: [Neighbor], size: Size) -> List<Neighbor> {
 fn radius_in(nearest: [Neighbor], size: Size) -> F64 {
   require 1 <= size <= nearest.size
 
+  spec edge = nearest[size - 1].original_distance
+  spec is_tied = size < nearest.size and nearest[size].original_distance == edge
+
+  // It takes in whatever is nearer than its edge, however slightly, and nothing farther.
+  claim if edge.is_finite() {
+    result <= edge and every distance: F64 {
+      if distance.is_finite() and distance < edge { distance <= result }
+    }
+  }
+
+  // It takes in the edge itself unless that's a tie, and there's a finite F64 to stop short at.
+  claim if edge.is_finite() {
+    (edge <= result) == (not is_tied or edge == -F64.max_value())
+  }
+
   last = nearest[size - 1].original_distance
   if nearest.get(size)?.original_distance == last { last.nextafter(-F64.max_value()) } else { last }
 }
