@@ -1,25 +1,7 @@
 # Notes
 
 ## Open questions about the spec
-- **Which number is "the imbalance"?** We use the surplus: the list places that items hold beyond
-  their fair share (the Robin Hood index, before dividing). It's a whole number, so rounding never
-  decides a recommendation. Skewness, the other usual measure, is reported but decides nothing,
-  since it can be high for lists that are almost even. A smaller surplus can, rarely, come with more
-  hubs or more orphans.
-- **Can a correction be recommended with no known matches?** We say yes, on the imbalance alone.
-  It may then lose true matches, and nothing says so.
-- **Is "fewer of the known matches" a total?** We say yes, so a recommended correction may lose one
-  match if it gains another.
-- **Should nearly equal distances count as a tie in local scaling?** We say no, since any tolerance
-  would be made up. So the same data in tenths can give other lists, and another recommendation.
-- **Should an exact copy always come first?** Local scaling follows its formula, so with squared
-  distances it may not: for items at 0, 1 and -10, a query at 0 gets the item at 1.
-- **Should a tie be shared out evenly among the lists?** We use a simple order, given below. If many
-  identical items have consecutive numbers, the rest all list the first few, which become hubs.
-- **Should a large group of identical items be near by shared reciprocal neighbors?** If it doesn't
-  fit in a neighborhood, we put its items at 1, the farthest. They still list each other first.
-- **Should a saved adjustment have a checksum?** It has none, and adding one would change the
-  format. A changed number that stays finite and in order silently changes the rankings.
+None.
 
 ## Rules that must always hold
 1. Appearance counts add up exactly to the total length of the lists.
@@ -48,6 +30,8 @@
   all fit, are all left out. That goes for a query's neighborhood too. A neighborhood that left out
   a tie takes in a query that's nearer than the tie, however slightly. It doesn't take in one that's
   level with the tie, unless that's at the lowest finite F64.
+- A group of identical items that doesn't fit in a neighborhood is at 1, the farthest, by shared
+  reciprocal neighbors. Its items still list each other first.
 - Hubs that are equally popular come in the order of their item numbers.
 - A known match has a direction: it's found if the partner is in the item's list.
 - Of the corrections that help, the one that finds the most matches is recommended. A tie goes to
@@ -56,4 +40,5 @@
 - An adjustment is for the collection that it was fitted to. If that changes, fit a new one.
 - A saved adjustment whose parts don't fit together is refused: sizes that disagree, a number that
   isn't finite, a row of distances that's out of order, or a circle of reciprocal neighbors that
-  lacks its own item, repeats one, is too large or isn't returned.
+  lacks its own item, repeats one, is too large or isn't returned. A changed number that stays
+  finite and in order isn't noticed, and can change the rankings.

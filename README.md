@@ -81,6 +81,20 @@ Time and memory grow with the square of the number of items. On four cores, `ana
 seconds and 2 GB for 10,000 items. A neighborhood in the thousands is slower: 10 to 20 seconds for
 one of 2,000, and a minute for one of 5,000.
 
+## Limits
+- **A recommendation can lose true matches,** above all when none are known, since the imbalance
+  alone then decides. Known matches count as a total, so one can be lost if another is gained. A
+  recommendation always has a smaller surplus, but it can rarely have more hubs or more orphans.
+- **Identical items with consecutive numbers aren't listed evenly.** Other items that can't fit the
+  whole group in their lists take its first few. If 30 blank items, near to everything, come after
+  1,000 others, only 10 of them are named as hubs. With the items shuffled, all 30 are. So shuffle
+  the items, or remove duplicates first.
+- **With squared distances, local scaling can rank another item above an exact copy.** For items at
+  0, 1 and -10 on a line, a query at 0 gets the item at 1 first. So take square roots first.
+- **Rounding can settle a near tie in local scaling,** which has no tolerance for nearly equal
+  distances. So a change of units, such as giving the same distances in tenths, can change its
+  lists, and so the recommendation.
+
 ## What's proved
 - Appearance counts add up exactly to the total length of the lists. Each is the number of times
   that its item is listed, and the hubs, the orphans and the surplus are those that the counts give.

@@ -137,6 +137,28 @@ test "the README's example" {
   expect report.best().adjustment.rerank([3.5, 9.0, 9.0, 6.0, 4.0])[0].item == 4
 }
 
+test "the README's blank items are all named as hubs only once they're shuffled" {
+  var rng = random.new(1), is_blank = List.filled_by(1030, item => item >= 1000)
+  expect hubs_among(is_blank) == List.filled_by(10, at => 1000 + at)
+  rng.shuffle(edit is_blank)
+  hubs = hubs_among(is_blank)
+  expect hubs.size == 30 and hubs.all(hub => is_blank[hub])
+}
+
+// Blank items are at 0 from each other and at 1 from the rest, which are 2 apart.
+fn hubs_among(is_blank: [Bool]) -> List<Int> {
+  distances = Distances.by(is_blank.size, (a, b) => F64(2 - Int(is_blank[a]) - Int(is_blank[b])))
+  Imbalance.of(neighbor_lists(distances)).hubs
+}
+
+test "the README's exact copy comes first in local scaling, unless the distances are squared" {
+  (power, first) = each((1, 0), (2, 1))
+  positions = [0.0, 1.0, -10.0]
+  distances = Distances.by(3, (a, b) => (positions[a] - positions[b]).abs().powi(power))
+  adjustment = correct(distances, :local_scaling, Options { list_size: 1 }).adjustment
+  expect adjustment.rerank(positions.map(position => position.abs().powi(power)))[0].item == first
+}
+
 test "the neighborhood doesn't affect mutual proximity" (sample: Sample) {
   distances = sample.distances()
   expect correct(distances, :mutual_proximity, Options {
