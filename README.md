@@ -98,9 +98,9 @@ one of 2,000, and a minute for one of 5,000.
 ## What's proved
 - Appearance counts add up exactly to the total length of the lists. Each is the number of times
   that its item is listed, and the hubs, the orphans and the surplus are those that the counts give.
-  So every item that meets the rule above is named as a hub, and no other is. The hubs come with the
-  most popular first, and the orphans in order. That holds for `Imbalance.of`, and for each outcome
-  of a report and its own lists.
+  So every item that meets either condition for a hub is named as one, and no other is. The hubs
+  come with the most popular first, and the orphans in order. That holds for `Imbalance.of`, and for
+  each outcome of a report and its own lists.
 - No item is its own neighbor, and no list names an item twice.
 - Each list from `neighbor_lists`, `correct` or `analyze`, including those of `report.best()`, has
   the size that you asked for, is in order, and leaves out no item that's nearer than one in it.
