@@ -4,9 +4,12 @@
 None.
 
 ## Rules that must always hold
+These hold for search results too. When all the distances are given, every other item is a partner.
+
 1. Appearance counts add up exactly to the total length of the lists.
 2. No item is its own neighbor, and no list names an item twice.
-3. A list holds the nearest items: nothing that it leaves out is nearer than something in it.
+3. A list has its full size, and holds the nearest partners: none that it leaves out is nearer than
+   one in it.
 4. The corrected distance from A to B is the corrected distance from B to A.
 5. A correction is recommended only if it reduces the imbalance without finding fewer of the known
    matches.
@@ -18,6 +21,12 @@ None.
    share, is named as a hub.
 10. An item with more than twice its fair share is a hub, and one with no more than its fair share
     never is.
+11. No pair is made up. Every listed neighbor is a partner, with that pair's original distance, and
+    a pair has a corrected distance only if it's known.
+12. Search results that hold every pair give exactly the answers that the same distances give as a
+    matrix.
+13. For search results, time, memory and saved adjustments grow with the number of results, and not
+    with the square of the number of items.
 
 ## Other rules
 - Equal corrected distances are ordered by the original ones. If those tie too, a list takes the
@@ -36,9 +45,16 @@ None.
 - A known match has a direction: it's found if the partner is in the item's list.
 - Of the corrections that help, the one that finds the most matches is recommended. A tie goes to
   the smaller surplus, and then to the earlier method in the README's table.
-- Mutual proximity uses all of an item's distances, so `neighborhood` doesn't affect it.
+- Mutual proximity uses all of an item's known distances, so `neighborhood` doesn't affect it. One
+  that's too large is still refused.
+- An item may be in its own search results any number of times.
+- A list size or a neighborhood that isn't less than the number of items is refused as that, and not
+  for an item's lack of partners. Otherwise the lowest item that's short of either is named.
 - An adjustment is for the collection that it was fitted to. If that changes, fit a new one.
 - A saved adjustment whose parts don't fit together is refused: sizes that disagree, a number that
-  isn't finite, a row of distances that's out of order, or a circle of reciprocal neighbors that
-  lacks its own item, repeats one, is too large or isn't returned. A changed number that stays
-  finite and in order isn't noticed, and can change the rankings.
+  isn't finite, a row of distances that's empty or out of order, an item whose partners and
+  non-partners don't add up to all the others, or a circle of reciprocal neighbors that lacks its
+  own item, repeats one, is too large or isn't returned. A changed number that stays finite and in
+  order isn't noticed, and can change the rankings.
+- Earlier releases can read what this one saves, except for mutual proximity that was fitted with
+  some pairs unknown, which they refuse.
