@@ -11,9 +11,10 @@ import ./src/imbalance
 import ./src/lists
 import ./src/options
 import ./src/problem
+import ./src/results
 
 pub type Adjustment = adjustment.Adjustment
-pub type Candidate = adjustment.Candidate
+pub type Candidate = results.Candidate
 pub type Correction = correction.Correction
 pub type Distances = distances.Distances
 pub type Imbalance = imbalance.Imbalance

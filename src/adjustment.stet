@@ -6,6 +6,7 @@ import ./lists { Neighbor, are_candidates, are_finite, has_no_repeats, is_nearer
 import ./local_scaling { LocalScaling }
 import ./mutual_proximity { MutualProximity }
 import ./problem { Problem }
+import ./results { Candidate }
 import ./shared_reciprocal { SharedReciprocal }
 
 pub type Model =
@@ -19,9 +20,6 @@ pub type Model =
 pub type Adjustment { model: Model }
 
 pub Adjustment is Json, Bytes
-
-// An item, and a query's distance to it.
-pub data Candidate { item: Int, distance: F64 }
 
 pub fn of_model(take model: Model) -> Adjustment { Adjustment { model } }
 

@@ -2,6 +2,7 @@
 
 import parallel
 import ./problem { Problem }
+import ./results { midpoint }
 
 // One distance for each pair of items, which are numbered from 0. Smaller means nearer, and any
 // finite number will do, so similarities can be given by negating them.
@@ -63,11 +64,6 @@ pub fn Distances.from_rows(rows: [List<F64>]) -> Distances fails Problem {
 pub fn Distances.from_rows_averaged(rows: [List<F64>]) -> Distances fails Problem {
   check_matrix(rows)
   Distances.by(rows.size, (a, b) => midpoint(rows[a][b], rows[b][a]))
-}
-
-// Halving first would round the smallest numbers, so that's only for a sum that overflows.
-fn midpoint(a: F64, b: F64) -> F64 {
-  if (a + b).is_finite() { (a + b) / 2.0 } else { a / 2.0 + b / 2.0 }
 }
 
 // It's square, and finite off its diagonal.

@@ -4,6 +4,8 @@ pub type Problem =
   | wrong_row_size(row: Int, size: Int, expected: Int)
   | not_finite(from: Int, to: Int)
   | asymmetric(from: Int, to: Int)
+  | unknown_result(item: Int, found: Int)
+  | repeated_result(item: Int, found: Int)
   | bad_list_size(size: Int, item_count: Int)
   | bad_neighborhood(size: Int, item_count: Int)
   | bad_match(item: Int, partner: Int)
@@ -19,6 +21,9 @@ pub Problem is Shown {
       :not_finite(from, to) => "the distance from item {from} to item {to} isn't finite"
       :asymmetric(from, to) =>
         "items {from} and {to} disagree about their distance (from_rows_averaged accepts that)"
+      :unknown_result(item, found) =>
+        "the results of item {item} have item {found}, which isn't in the collection"
+      :repeated_result(item, found) => "the results of item {item} have item {found} more than once"
       :bad_list_size(size, item_count) =>
         "list_size is {size}, but must be at least 1 and less than the item count, {item_count}"
       :bad_neighborhood(size, item_count) =>

@@ -11,4 +11,6 @@ test message {
   :query_not_finite(1)     => "the query's distance to item 1 isn't finite"
   :unknown_candidate(9)    => "the shortlist has item 9, which isn't in the collection"
   :repeated_candidate(1)   => "the shortlist has item 1 more than once"
+  :unknown_result(3, -1)   => "the results of item 3 have item -1, which isn't in the collection"
+  :repeated_result(3, 4)   => "the results of item 3 have item 4 more than once"
 }

@@ -3,6 +3,7 @@
 import math
 import random
 import ./distances { Distances }
+import ./results { Candidate }
 
 // Points on a line.
 pub fn on_line(positions: [F64]) -> Distances {
@@ -83,4 +84,45 @@ pub fn lists_by(
 
     copy others[..list_size]
   })
+}
+
+// Search results from pairs of an item and a distance.
+pub fn results_of(rows: [List<(Int, F64)>]) -> List<List<Candidate>> {
+  rows.map(row => row.map(((item, distance)) => Candidate { item, distance }))
+}
+
+// Every item found item 0. Items 1 and 2 found each other too, and so did items 3 and 4.
+pub fn five_results() -> List<List<Candidate>> {
+  results_of([
+    [(1, 1.0), (2, 2.0)],
+    [(0, 1.0), (2, 6.0)],
+    [(0, 2.0), (1, 6.0)],
+    [(0, 3.0), (4, 5.0)],
+    [(0, 4.0), (3, 5.0)],
+  ])
+}
+
+// Shuffled results of many lengths, whose two directions often differ. Some are empty and some have
+// their own item, but every item has a partner. The distances are even, so their means are whole.
+pub fn Sample.results(self) -> List<List<Candidate>> {
+  var rng = random.new(@seed)
+  density = rng.below(11)
+  List.filled_by(@item_count, item => {
+    sure = if item == 0 { 0 } else { rng.below(item) }
+    var found = List<Candidate>()
+    for other in 0..@item_count {
+      if rng.below(10) < density or (other == sure and other != item) {
+        found.push(Candidate { item: other, distance: F64(2 * rng.below(@level_count) - 2) })
+      }
+    }
+
+    rng.shuffle(edit found)
+    found
+  })
+}
+
+// The mean of what two different items' results say about their distance, if they say anything.
+pub fn plain_distance(results: [List<Candidate>], a: Int, b: Int) -> F64? {
+  both = results[a].filter(given => given.item == b) + results[b].filter(given => given.item == a)
+  if both.is_empty() { none } else { both.sum(given => given.distance) / F64(both.size) }
 }

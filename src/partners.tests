@@ -1,0 +1,58 @@
+import ./samples { Sample, five_results, plain_distance, results_of }
+
+test "a pair is known if either item found the other, and gets the mean if both did" {
+  partners = Partners.of(results_of([
+    [(2, 4.0), (0, F64.nan()), (1, 1.0)],
+    [(0, 2.0), (3, 3.0)],
+    [(3, 5.0)],
+    [],
+  ]))
+
+  expect partners.rows == results_of([
+    [(1, 1.5), (2, 4.0)],
+    [(0, 1.5), (3, 3.0)],
+    [(0, 4.0), (3, 5.0)],
+    [(1, 3.0), (2, 5.0)],
+  ])
+
+  expect partners.get(3, 1) == 3.0 and partners.get(0, 3) is none
+}
+
+test "an item's own results are ignored, however many it has" {
+  expect Partners.of(results_of([[(0, 1.0), (0, F64.infinity())]])).rows == results_of([[]])
+  expect Partners.of([]).rows.is_empty()
+}
+
+test "the mean of two results neither overflows nor loses the smallest distance" {
+  distance = each(F64.max_value(), -F64.max_value(), F64.from_bits(1))
+  expect Partners.of(results_of([[(1, distance)], [(0, distance)]])).get(0, 1) == distance
+}
+
+// The problem with the five results, when item 3 has one more.
+fn problem_with(item: Int, distance: F64) -> Problem? {
+  var results = five_results()
+  results[3].push(Candidate { item, distance })
+  _ = Partners.of(results) catch problem { return problem }
+  none
+}
+
+test problem_with {
+  1, 7.0             => none
+  -1, 7.0            => :unknown_result(3, -1)
+  5, 7.0             => :unknown_result(3, 5)
+  -1, F64.infinity() => :unknown_result(3, -1)
+  4, 5.0             => :repeated_result(3, 4)
+  1, F64.infinity()  => :not_finite(3, 1)
+  1, -F64.infinity() => :not_finite(3, 1)
+  1, F64.nan()       => :not_finite(3, 1)
+}
+
+test "the pairs agree with searching the results" (sample: Sample) {
+  results = sample.results()
+  partners = Partners.of(results)
+  for a in 0..sample.item_count {
+    for b in 0..sample.item_count {
+      expect partners.get(a, b) == if a == b { none } else { plain_distance(results, a, b) }
+    }
+  }
+}
