@@ -1,18 +1,24 @@
 // The distances between the items of a collection.
 
 import parallel
+import ./partners { Partners }
 import ./problem { Problem }
-import ./results { midpoint }
+import ./results { Candidate, are_valid, distance_in, midpoint }
 
-// One distance for each pair of items, which are numbered from 0. Smaller means nearer, and any
-// finite number will do, so similarities can be given by negating them.
-//
-// Each pair is stored once, in the row of its later item, so its two directions can't differ.
-pub type Distances { triangle: List<List<F64>> }
-  claim every item, row in @triangle { row.size == item }
-  claim every row in @triangle {
-    every distance in row { distance.is_finite() }
+// One distance for each known pair of items, which are numbered from 0. Smaller means nearer, and
+// any finite number will do, so similarities can be given by negating them. An item's partners are
+// those that it has a known pair with. Only search results leave any pairs unknown.
+pub type Distances { pairs: Pairs }
+  claim if @pairs is :complete(triangle) {
+    every item, row in triangle {
+      row.size == item and every distance in row { distance.is_finite() }
+    }
   }
+
+type Pairs =
+  // Each pair is stored once, in the row of its later item, so its two directions can't differ.
+  | complete(triangle: List<List<F64>>)
+  | partial(Partners)
 
 // Calls `measure(a, b)` once for each pair with a < b, on several threads.
 pub fn Distances.by(item_count: Size, measure: pure fn(Int, Int) -> F64) -> Distances
@@ -22,8 +28,8 @@ pub fn Distances.by(item_count: Size, measure: pure fn(Int, Int) -> F64) -> Dist
   }
 
   claim if succeeds {
-    result.item_count() == item_count and every b in 0..item_count {
-      every a in 0..b { identical(result.between(a, b), measure(a, b)) }
+    result.is_complete() and result.item_count() == item_count and every b in 0..item_count {
+      every a in 0..b { identical(result.get(a, b), some(measure(a, b))) }
     }
   }
 
@@ -32,7 +38,7 @@ pub fn Distances.by(item_count: Size, measure: pure fn(Int, Int) -> F64) -> Dist
     if row.find_where(distance => not distance.is_finite()) is some(a) { fail :not_finite(a, b) }
   }
 
-  Distances { triangle }
+  Distances { pairs: :complete(triangle) }
 }
 
 // Reads a square, symmetric matrix. Its diagonal is ignored.
@@ -44,7 +50,7 @@ pub fn Distances.from_rows(rows: [List<F64>]) -> Distances fails Problem {
 
   claim if succeeds {
     result.item_count() == rows.size and every a, row in rows {
-      every b, distance in row { a == b or result.between(a, b) == distance }
+      every b, distance in row { a == b or result.get(a, b) == distance }
     }
   }
 
@@ -66,6 +72,28 @@ pub fn Distances.from_rows_averaged(rows: [List<F64>]) -> Distances fails Proble
   Distances.by(rows.size, (a, b) => midpoint(rows[a][b], rows[b][a]))
 }
 
+// Reads what a search index found for each item, in any order. A pair is known if either of its
+// items found the other, and if both did, it gets the mean. An item's result for itself is ignored.
+pub fn Distances.from_results(results: [List<Candidate>]) -> Distances fails Problem {
+  claim succeeds == are_valid(results)
+  claim if succeeds {
+    result.item_count() == results.size and every a in 0..results.size {
+      every b in 0..results.size {
+        a == b or identical(result.get(a, b), distance_in(results, a, b))
+      }
+    }
+  }
+
+  partners = Partners.of(results)
+
+  // Results that hold every pair are kept as a matrix is, so nothing can treat the two differently.
+  if partners.rows.all(row => row.size == results.size - 1) {
+    return Distances.by(results.size, (a, b) => partners.rows[b][a].distance)
+  }
+
+  Distances { pairs: :partial(partners) }
+}
+
 // It's square, and finite off its diagonal.
 spec fn is_matrix(rows: [List<F64>]) -> Bool {
   every a, row in rows {
@@ -84,25 +112,87 @@ fn check_matrix(rows: [List<F64>]) fails Problem {
   }
 }
 
-pub fn Distances.item_count(self) -> Size { @triangle.size }
+pub fn Distances.item_count(self) -> Size {
+  match @pairs {
+    :complete(triangle) => triangle.size
+    :partial(partners) => partners.rows.size
+  }
+}
 
-// The distance between two items, in either order. An item is at 0 from itself.
+// Whether every pair is known.
+pub fn Distances.is_complete(self) -> Bool { @pairs is :complete(_) }
+
+// The distance between two items, in either order, or none if they aren't a known pair. An item is
+// at 0 from itself.
+pub fn Distances.get(self, a: Int, b: Int) -> F64? {
+  claim if result is some(distance) { distance.is_finite() }
+
+  if not (0 <= a < @item_count() and 0 <= b < @item_count()) { return none }
+  if a == b { return 0.0 }
+  match @pairs {
+    :complete(triangle) => triangle[max(a, b)][min(a, b)]
+    :partial(partners) => partners.get(a, b)
+  }
+}
+
+// The same, for a pair that has to be known, as they all are unless they came from search results.
 pub fn Distances.between(self, a: Int, b: Int) -> F64 {
   require 0 <= a < @item_count(), 0 <= b < @item_count()
 
-  claim result.is_finite()
+  claim result.is_finite() and identical(@get(a, b), some(result))
 
-  if a == b { 0.0 } else { @triangle[max(a, b)][min(a, b)] }
+  @get(a, b) else panic("this pair isn't known, so ask with `get`")
+}
+
+pub spec fn Distances.are_partners(self, a: Int, b: Int) -> Bool {
+  a != b and @get(a, b) is not none
+}
+
+pub fn Distances.partner_count(self, item: Int) -> Size {
+  require 0 <= item < @item_count()
+
+  claim result < @item_count()
+
+  match @pairs {
+    :complete(triangle) => triangle.size - 1
+    :partial(partners) => partners.rows[item].size
+  }
+}
+
+// An item's partners, starting after it and wrapping around.
+internal fn Distances.partners_of(self, item: Int) -> List<Int> {
+  require 0 <= item < @item_count()
+
+  claim result.size == @partner_count(item) and result.all_distinct(other => other)
+  claim every other in result { @are_partners(item, other) }
+  claim every other in 0..@item_count() {
+    if @are_partners(item, other) { result.has(other) }
+  }
+
+  match @pairs {
+    :complete(triangle) => {
+      later_count = triangle.size - 1 - item
+      List.filled_by(triangle.size - 1, at => if at < later_count {
+        item + 1 + at
+      } else {
+        at - later_count
+      })
+    }
+    :partial(partners) => {
+      others = partners.rows[item].map(partner => partner.item)
+      others.filter(other => other > item) + others.filter(other => other < item)
+    }
+  }
 }
 
 pub spec fn Distances.are_from_zero_to_one(self) -> Bool {
   every b in 0..@item_count() {
-    every a in 0..b { 0.0 <= @between(a, b) <= 1.0 }
+    every a in 0..b {
+      if @get(a, b) is some(distance) { 0.0 <= distance <= 1.0 }
+    }
   }
 }
 
 pub proof fn distances_are_symmetric(distances: Distances, a: Int, b: Int) {
-  require 0 <= a < distances.item_count(), 0 <= b < distances.item_count()
-
-  claim identical(distances.between(a, b), distances.between(b, a))
+  claim identical(distances.get(a, b), distances.get(b, a))
 }

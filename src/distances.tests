@@ -1,3 +1,5 @@
+import ./samples { Sample, five_results, results_of }
+
 test "a matrix is read in both directions, and its diagonal is ignored" {
   distances = Distances.from_rows([[9.0, 1.0, -2.0], [1.0, F64.nan(), 3.0], [-2.0, 3.0, 0.0]])
   expect distances.item_count() == 3
@@ -46,4 +48,36 @@ test "two directions give their exact mean, rounded once, at any scale" (there: 
         == F64(Int(there) + back) / 2.0 * signed
     }
   }
+}
+
+test "search results give a known pair's distance in both directions, and none for another" {
+  distances = Distances.from_results(five_results())
+  expect distances.item_count() == 5 and not distances.is_complete()
+  expect distances.get(0, 4) == 4.0 and distances.between(4, 0) == 4.0
+  expect distances.get(1, 3) is none and distances.get(3, 1) is none
+  expect distances.get(3, 3) == 0.0
+  expect distances.get(-1, 0) is none and distances.get(0, 5) is none
+}
+
+test "an item's partners start after it, whichever of the two gave the pair" {
+  distances = Distances.from_results(five_results())
+  expect distances.partners_of(0) == [1, 2, 3, 4] and distances.partner_count(0) == 4
+  expect distances.partners_of(3) == [4, 0] and distances.partner_count(3) == 2
+}
+
+test "search results are checked" {
+  expect Distances.from_results(results_of([[], [(-1, 7.0)]])) fails :unknown_result(1, -1)
+}
+
+test "results that hold every pair are the same as a matrix, whichever items gave them" (
+  sample: Sample,
+) {
+  matrix = sample.distances()
+  rows = List.filled_by(sample.item_count, a => {
+    List.filled_by(sample.item_count, item => Candidate { item, distance: matrix.between(a, item) })
+  })
+
+  expect Distances.from_results(rows) == matrix
+  expect Distances.from_results(List.filled_by(rows.size, a => copy rows[a][a + 1..])) == matrix
+  expect Distances.from_results(List.filled_by(rows.size, a => rows[a][..a].reversed())) == matrix
 }
