@@ -35,8 +35,7 @@ pub fn analyze(
   matches: Set<Match> = Set(),
 ) -> Report fails Problem {
   claim succeeds
-    == (options.suits(distances.item_count())
-      and every known in matches { known.suits(distances.item_count()) })
+    == (options.suits(distances) and every known in matches { known.suits(distances.item_count()) })
   claim if succeeds { comparison.recommends_soundly(result, matches) }
   claim if succeeds { comparison.recommends_the_best(result, matches) }
   claim if succeeds {
@@ -69,7 +68,7 @@ pub fn analyze(
     }
   }
 
-  options.check(distances.item_count())
+  options.check(distances)
   for known in matches {
     if not known.suits(distances.item_count()) { fail :bad_match(known.item, known.partner) }
   }
@@ -79,19 +78,19 @@ pub fn analyze(
 
 // Finds each item's nearest neighbors, with no correction.
 pub fn neighbor_lists(distances: Distances, list_size: Int = 10) -> Lists fails Problem {
-  claim succeeds == (1 <= list_size < distances.item_count())
+  claim succeeds == (1 <= list_size and distances.has_partners_for(list_size))
   claim if succeeds {
     result.list_size == list_size and lists.are_nearest(result, distances, distances)
   }
 
-  Options { list_size }.check(distances.item_count())
+  Options { list_size }.check(distances)
   lists.find_lists(distances, distances, list_size)
 }
 
 // Applies one correction, whether or not it helps.
 pub fn correct(distances: Distances, method: Method, options: Options = Options {}) -> Correction
     fails Problem {
-  claim succeeds == options.suits(distances.item_count())
+  claim succeeds == options.suits(distances)
   claim if succeeds {
     result.lists.list_size == options.list_size
       and lists.are_nearest(result.lists, result.distances, distances)
@@ -99,6 +98,6 @@ pub fn correct(distances: Distances, method: Method, options: Options = Options 
 
   claim if succeeds and method != :local_scaling { result.distances.are_from_zero_to_one() }
 
-  options.check(distances.item_count())
+  options.check(distances)
   correction.apply(method, distances, options)
 }

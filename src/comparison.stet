@@ -106,7 +106,7 @@ spec fn found_in(lists: Lists, matches: Set<Match>) -> Int {
 }
 
 pub fn compare(distances: Distances, options: Options, matches: Set<Match>) -> Report {
-  proved require options.suits(distances.item_count())
+  proved require options.suits(distances)
   proved require every known in matches { known.suits(distances.item_count()) }
 
   claim recommends_soundly(result, matches) and recommends_the_best(result, matches)

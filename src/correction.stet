@@ -19,14 +19,14 @@ pub type Method =
 pub data Correction { distances: Distances, lists: Lists, adjustment: Adjustment }
 
 pub fn apply(method: Method, original: Distances, options: Options) -> Correction {
-  proved require options.suits(original.item_count())
+  proved require options.suits(original)
 
   claim result.lists.list_size == options.list_size
     and are_nearest(result.lists, result.distances, original)
   claim result.adjustment.item_count() == original.item_count()
   claim if method != :local_scaling { result.distances.are_from_zero_to_one() }
 
-  (distances, model) = fit(method, original, options.neighborhood_among(original.item_count()))
+  (distances, model) = fit(method, original, options.neighborhood_among(original))
   Correction {
     lists: find_lists(distances, original, options.list_size),
     distances,
@@ -36,7 +36,7 @@ pub fn apply(method: Method, original: Distances, options: Options) -> Correctio
 
 // Returns the corrected distances, and what was learned in making them.
 fn fit(method: Method, original: Distances, neighborhood: Int) -> (Distances, Model) {
-  require 1 <= neighborhood < original.item_count()
+  proved require 1 <= neighborhood, original.has_partners_for(neighborhood)
 
   match method {
     :local_scaling => {

@@ -159,6 +159,16 @@ pub fn Distances.partner_count(self, item: Int) -> Size {
   }
 }
 
+pub spec fn Distances.has_partners_for(self, count: Int) -> Bool {
+  count < @item_count() and every item in 0..@item_count() { count <= @partner_count(item) }
+}
+
+pub spec fn Distances.has_same_pairs(self, other: Distances) -> Bool {
+  @item_count() == other.item_count() and every a in 0..@item_count() {
+    every b in 0..@item_count() { @are_partners(a, b) == other.are_partners(a, b) }
+  }
+}
+
 // An item's partners, starting after it and wrapping around.
 internal fn Distances.partners_of(self, item: Int) -> List<Int> {
   require 0 <= item < @item_count()

@@ -22,11 +22,13 @@ pub spec fn has_no_repeats(list: [Neighbor]) -> Bool {
 }
 
 pub spec fn are_nearest(lists: Lists, corrected: Distances, original: Distances) -> Bool {
-  lists.neighbors.size == corrected.item_count() == original.item_count()
+  lists.neighbors.size == original.item_count()
+    and corrected.has_same_pairs(original)
     and every owner, list in lists.neighbors { holds_nearest(list, owner, corrected, original) }
 }
 
-// The list gives the true distances, in order, and leaves out no item that's nearer than one in it.
+// The list gives partners with their true distances, in order, and leaves out no partner that's
+// nearer than one in it.
 spec fn holds_nearest(
   list: [Neighbor],
   owner: Int,
@@ -35,19 +37,22 @@ spec fn holds_nearest(
 ) -> Bool {
   is_in_order(list)
     and every neighbor in list {
-      0 <= neighbor.item < original.item_count()
-        and identical(neighbor, seen_from(owner, neighbor.item, corrected, original))
+      identical(some(neighbor), seen_from(owner, neighbor.item, corrected, original))
     }
     and every item in 0..original.item_count() {
-      item == owner or is_listed_or_no_nearer(seen_from(owner, item, corrected, original), list)
+      if seen_from(owner, item, corrected, original) is some(other) {
+        is_listed_or_no_nearer(other, list)
+      }
     }
 }
 
-spec fn seen_from(owner: Int, item: Int, corrected: Distances, original: Distances) -> Neighbor {
+// It's none unless the two are partners.
+spec fn seen_from(owner: Int, item: Int, corrected: Distances, original: Distances) -> Neighbor? {
+  if item == owner { return none }
   Neighbor {
     item,
-    distance: corrected.between(owner, item),
-    original_distance: original.between(owner, item),
+    distance: try corrected.get(owner, item),
+    original_distance: try original.get(owner, item),
   }
 }
 
@@ -86,8 +91,8 @@ pub spec fn are_candidates(list: [Neighbor], item_count: Int) -> Bool {
 
 // Lists the neighbors by their corrected distances, and settles ties by the original ones.
 pub fn find_lists(corrected: Distances, original: Distances, list_size: Int) -> Lists {
-  require corrected.item_count() == original.item_count()
-  proved require 1 <= list_size < original.item_count()
+  proved require corrected.has_same_pairs(original)
+  proved require 1 <= list_size, original.has_partners_for(list_size)
 
   claim result.list_size == list_size and result.neighbors.size == original.item_count()
   claim are_nearest(result, corrected, original)
@@ -100,35 +105,32 @@ pub fn find_lists(corrected: Distances, original: Distances, list_size: Int) -> 
   Lists { list_size, neighbors }
 }
 
-// Returns every item but `owner`, starting after it and wrapping around. This order settles exact
-// ties. If it started at item 0 for every owner, ties alone would turn the first items into hubs.
+// Returns `owner`'s partners, starting after it and wrapping around. This order settles exact ties.
+// If it started at item 0 for every owner, ties alone would turn the first items into hubs.
 fn others(owner: Int, corrected: Distances, original: Distances) -> List<Neighbor> {
-  require corrected.item_count() == original.item_count(), 0 <= owner < original.item_count()
+  require 0 <= owner < original.item_count()
+  proved require corrected.has_same_pairs(original)
 
-  claim result.size == original.item_count() - 1 and has_no_repeats(result)
+  claim result.size == original.partner_count(owner) and has_no_repeats(result)
   claim every other in result {
     0 <= other.item < original.item_count() and other.item != owner
   }
 
   claim are_finite(result)
   claim every other in result {
-    identical(other, seen_from(owner, other.item, corrected, original))
+    identical(some(other), seen_from(owner, other.item, corrected, original))
   }
 
   claim every item in 0..original.item_count() {
-    item == owner
-      or result[if item > owner { item - owner - 1 } else { item + result.size - owner }].item
-        == item
+    if original.are_partners(owner, item) {
+      any other in result { other.item == item }
+    }
   }
 
-  later_count = original.item_count() - 1 - owner
-  List.filled_by(original.item_count() - 1, at => {
-    item = if at < later_count { owner + 1 + at } else { at - later_count }
-    Neighbor {
-      item,
-      distance: corrected.between(owner, item),
-      original_distance: original.between(owner, item),
-    }
+  original.partners_of(owner).map(item => Neighbor {
+    item,
+    distance: corrected.between(owner, item),
+    original_distance: original.between(owner, item),
   })
 }
 

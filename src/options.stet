@@ -1,5 +1,6 @@
 // The sizes that a caller chooses.
 
+import ./distances { Distances }
 import ./problem { Problem }
 
 pub data Options {
@@ -7,23 +8,39 @@ pub data Options {
   list_size: Int = 10,
 
   // The number of an item's nearest neighbors that a correction learns from. By default it's twice
-  // `list_size`, or all the other items if there aren't that many.
+  // `list_size`, or the fewest partners that any item has, if that's less.
   neighborhood: Int? = none,
 }
 
-pub spec fn Options.suits(self, item_count: Int) -> Bool {
-  1 <= @list_size < item_count and if @neighborhood is some(size) { 1 <= size < item_count }
+pub spec fn Options.suits(self, distances: Distances) -> Bool {
+  1 <= @list_size
+    and distances.has_partners_for(@list_size)
+    and if @neighborhood is some(size) { 1 <= size and distances.has_partners_for(size) }
 }
 
-pub fn Options.check(self, item_count: Size) fails Problem {
-  claim succeeds == @suits(item_count)
+pub fn Options.check(self, distances: Distances) fails Problem {
+  claim succeeds == @suits(distances)
 
+  item_count = distances.item_count()
   if not (1 <= @list_size < item_count) { fail :bad_list_size(@list_size, item_count) }
   if @neighborhood is some(size) and not (1 <= size < item_count) {
     fail :bad_neighborhood(size, item_count)
   }
+
+  needed = max(@list_size, @neighborhood else @list_size)
+  for item in 0..item_count {
+    count = distances.partner_count(item)
+    if count < needed { fail :too_few_partners(item, count, needed) }
+  }
 }
 
-internal fn Options.neighborhood_among(self, item_count: Size) -> Int {
-  @neighborhood else min(2 * @list_size, item_count - 1)
+internal fn Options.neighborhood_among(self, distances: Distances) -> Int {
+  proved require @suits(distances)
+
+  claim 1 <= result and distances.has_partners_for(result)
+
+  if @neighborhood is some(chosen) { return chosen }
+  var size = 2 * @list_size
+  for item in 0..distances.item_count() { size = min(size, distances.partner_count(item)) }
+  size
 }

@@ -68,8 +68,8 @@ pub fn noisy_pairs(topic_count: Size, seed: Int) -> Distances {
   )
 }
 
-// What each list should be if its items are ordered by `score`, which has no rounding in it. Ties
-// go to the original distance, and then to the item that follows the list's own.
+// What each list should be if its partners are ordered by `score`, which has no rounding in it.
+// Ties go to the original distance, and then to the item that follows the list's own.
 pub fn lists_by(
   original: Distances,
   list_size: Int,
@@ -77,7 +77,7 @@ pub fn lists_by(
 ) -> List<List<Int>> {
   items = List.filled_by(original.item_count(), item => item)
   items.map(owner => {
-    var others = items.filter(item => item != owner)
+    var others = items.filter(item => item != owner and original.get(owner, item) is not none)
     others.sort_by(item => {
       (score(owner, item), original.between(owner, item), (item - owner).floor_mod(items.size))
     })
@@ -119,6 +119,12 @@ pub fn Sample.results(self) -> List<List<Candidate>> {
     rng.shuffle(edit found)
     found
   })
+}
+
+// Any size that every item has enough partners for.
+pub fn Sample.size_for(self, distances: Distances) -> Int {
+  counts = List.filled_by(@item_count, item => distances.partner_count(item))
+  1 + Int(@size_choice) % (counts.min() else panic("a sample has items"))
 }
 
 // The mean of what two different items' results say about their distance, if they say anything.
