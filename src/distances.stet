@@ -112,6 +112,26 @@ fn check_matrix(rows: [List<F64>]) fails Problem {
   }
 }
 
+// The same pairs, each at `measure(a, b, distance)` with a < b.
+internal fn Distances.remeasured(self, measure: pure fn(Int, Int, F64) -> F64) -> Distances
+    fails Problem {
+  claim if succeeds { result.has_same_pairs(self) }
+  claim if succeeds {
+    every b in 0..@item_count() {
+      every a in 0..b {
+        if @get(a, b) is some(distance) {
+          identical(result.get(a, b), some(measure(a, b, distance)))
+        }
+      }
+    }
+  }
+
+  match @pairs {
+    :complete(triangle) => Distances.by(triangle.size, (a, b) => measure(a, b, triangle[b][a]))
+    :partial(partners) => Distances { pairs: :partial(partners.remeasured(measure)) }
+  }
+}
+
 pub fn Distances.item_count(self) -> Size {
   match @pairs {
     :complete(triangle) => triangle.size

@@ -28,13 +28,11 @@ pub fn LocalScaling.item_count(self) -> Size { @spacings.size }
 pub fn LocalScaling.correct(self, original: Distances) -> Distances {
   require original.item_count() == @spacings.size
 
+  claim result.has_same_pairs(original)
+
   // Going by the spacings' sizes keeps the rounding from depending on how the items are numbered.
-  Distances.by(@spacings.size, (a, b) => {
-    @scaled(
-      original.between(a, b),
-      max(@spacings[a], @spacings[b]),
-      min(@spacings[a], @spacings[b]),
-    )
+  original.remeasured((a, b, distance) => {
+    @scaled(distance, max(@spacings[a], @spacings[b]), min(@spacings[a], @spacings[b]))
   }) catch _ {
     panic("a scaled distance is always finite")
   }

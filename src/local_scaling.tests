@@ -1,5 +1,5 @@
 import ./lists { find_lists }
-import ./samples { Sample, lists_by, on_line, row_of }
+import ./samples { Sample, expect_of_five, five_results, lists_by, results_of, on_line, row_of }
 
 fn corrected(original: Distances, neighborhood: Int) -> Distances {
   require 1 <= neighborhood < original.item_count()
@@ -122,4 +122,28 @@ test "distances whose totals overflow follow the same formula" {
   distances = corrected(on_line([0.0, unit, 3.0 * unit, 7.0 * unit]), 2)
   expect distances.between(0, 1) == (1.0 - 1.75) / 2.0 * unit
   expect distances.between(3, 0) == (7.0 - 3.5) / 2.0 * unit
+}
+
+test "search results get a distance for each known pair, and for no other" {
+  expect_of_five(corrected(Distances.from_results(five_results()), 2), [
+    -0.75, -0.375, 0.125, 0.5, 1.125, 0.375,
+  ])
+}
+
+test "a spacing counts the partners that an item didn't find" {
+  original = Distances.from_results(results_of([
+    [(2, 4.0), (0, F64.nan()), (1, 1.0)],
+    [(0, 2.0), (3, 3.0)],
+    [(3, 5.0)],
+    [],
+  ]))
+
+  expect corrected(original, 2).get(0, 1) == -0.5
+}
+
+test "the lists of search results are those that exact arithmetic gives" (sample: Sample) {
+  original = Distances.from_results(sample.results())
+  size = sample.size_for(original)
+  expect find_lists(corrected(original, size), original, size).items()
+    == lists_by(original, size, (a, b) => exact_score(original.between(a, b), b, original, size))
 }

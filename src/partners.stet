@@ -70,6 +70,22 @@ fn merged(found: [Candidate], finders: [Candidate]) -> List<Candidate> {
   row
 }
 
+// The same pairs, each at `measure(a, b, distance)` with a < b. That's called from both its rows.
+pub fn Partners.remeasured(self, measure: pure fn(Int, Int, F64) -> F64) -> Partners fails Problem {
+  rows = parallel.filled_by(@rows.size, item => @rows[item].map(partner => Candidate {
+    item: partner.item,
+    distance: measure(min(item, partner.item), max(item, partner.item), partner.distance),
+  }))
+
+  for item, row in rows {
+    if row.first_where(partner => not partner.distance.is_finite()) is some(partner) {
+      fail :not_finite(item, partner.item)
+    }
+  }
+
+  Partners { rows }
+}
+
 // The distance of two items, or none if they aren't partners.
 pub fn Partners.get(self, a: Int, b: Int) -> F64? { distance_to(b, try @rows.get(a)) }
 

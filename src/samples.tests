@@ -45,10 +45,10 @@ pub fn partial_star(item_count: Size, near_count: Int) -> Distances {
   Distances.by(item_count, (a, b) => if a != 0 { 2.0 } else if b <= near_count { 1.0 } else { 3.0 })
 }
 
-// The distances from one item to all the others.
+// The distances from one item to all its partners.
 pub fn row_of(item: Int, distances: Distances) -> List<F64> {
   others = List.filled_by(distances.item_count(), other => other).filter(other => other != item)
-  others.map(other => distances.between(item, other))
+  others.filter_map(other => distances.get(item, other))
 }
 
 // Two items of each topic, side by side, in a space with enough dimensions to have hubs.
@@ -131,4 +131,16 @@ pub fn Sample.size_for(self, distances: Distances) -> Int {
 pub fn plain_distance(results: [List<Candidate>], a: Int, b: Int) -> F64? {
   both = results[a].filter(given => given.item == b) + results[b].filter(given => given.item == a)
   if both.is_empty() { none } else { both.sum(given => given.distance) / F64(both.size) }
+}
+
+// Checks the distances that a correction gives `five_results`, in both directions. `expected` has
+// those of its six known pairs.
+pub fn expect_of_five(corrected: Distances, expected: [F64]) {
+  known = [(0, 1), (0, 2), (0, 3), (0, 4), (1, 2), (3, 4)]
+  for b in 0..5 {
+    for a in 0..b {
+      distance = known.find((a, b)).map(at => expected[at])
+      expect corrected.get(a, b) == distance and corrected.get(b, a) == distance
+    }
+  }
 }
