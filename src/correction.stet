@@ -49,7 +49,7 @@ fn fit(method: Method, original: Distances, neighborhood: Int) -> (Distances, Mo
     }
     :shared_reciprocal => {
       model = SharedReciprocal.fit(original, neighborhood)
-      (model.correct(), :shared_reciprocal(model))
+      (model.correct(original), :shared_reciprocal(model))
     }
   }
 }

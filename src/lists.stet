@@ -99,10 +99,25 @@ pub fn find_lists(corrected: Distances, original: Distances, list_size: Int) -> 
 
   neighbors = parallel.filled_by(
     original.item_count(),
-    owner => nearest(others(owner, corrected, original), list_size),
+    owner => list_of(owner, corrected, original, list_size),
   )
 
   Lists { list_size, neighbors }
+}
+
+// One item's list.
+pub fn list_of(owner: Int, corrected: Distances, original: Distances, size: Int) -> List<Neighbor> {
+  require 0 <= owner < original.item_count(), 1 <= size <= original.partner_count(owner)
+  proved require corrected.has_same_pairs(original)
+
+  claim result.size == size and has_no_repeats(result) and are_finite(result)
+  claim every neighbor in result {
+    0 <= neighbor.item < original.item_count() and neighbor.item != owner
+  }
+
+  claim holds_nearest(result, owner, corrected, original)
+
+  nearest(others(owner, corrected, original), size)
 }
 
 // Returns `owner`'s partners, starting after it and wrapping around. This order settles exact ties.

@@ -13,7 +13,8 @@ import bytes { Bytes }
 import json { Json }
 import parallel
 import ./distances { Distances }
-import ./lists { Neighbor, are_candidates, find_lists, has_no_repeats }
+import ./lists { Neighbor, are_candidates, has_no_repeats, list_of }
+import ./problem { Problem }
 
 pub type SharedReciprocal {
   neighborhood: Size,
@@ -80,10 +81,18 @@ pub proof fn comes_back_from_its_stand_in(model: SharedReciprocal) {
 
 pub fn SharedReciprocal.fit(original: Distances, neighborhood: Int) -> SharedReciprocal {
   require 1 <= neighborhood < original.item_count()
+  proved require original.has_partners_for(neighborhood)
 
-  // One more than a neighborhood holds shows whether there's a tie at its edge.
-  nearest = find_lists(original, original, min(neighborhood + 1, original.item_count() - 1))
-  lists = nearest.neighbors.map(list => neighborhood_in(list, neighborhood).map(near => near.item))
+  claim result.item_count() == original.item_count()
+
+  // One more than a neighborhood holds shows whether there's a tie at its edge. If an item has no
+  // more partners there's none, since its unknown pairs are farther.
+  nearest = parallel.filled_by(
+    original.item_count(),
+    item => list_of(item, original, original, min(neighborhood + 1, original.partner_count(item))),
+  )
+
+  lists = nearest.map(list => neighborhood_in(list, neighborhood).map(near => near.item))
   prove every item, list in lists { has_each_once(list) and not list.has(item) }
 
   sets = lists.map(list => Set.of(list))
@@ -106,7 +115,7 @@ pub fn SharedReciprocal.fit(original: Distances, neighborhood: Int) -> SharedRec
 
   prove every item, circle in circles { is_in(item, circle) }
 
-  radii = nearest.neighbors.map(list => radius_in(list, neighborhood))
+  radii = nearest.map(list => radius_in(list, neighborhood))
   SharedReciprocal { neighborhood, radii, circles }
 }
 
@@ -148,16 +157,38 @@ fn radius_in(nearest: [Neighbor], size: Size) -> F64 {
 
 pub fn SharedReciprocal.item_count(self) -> Size { @circles.size }
 
-pub fn SharedReciprocal.correct(self) -> Distances {
-  claim result.are_from_zero_to_one()
+// `original` has to be the distances that this was fitted to.
+pub fn SharedReciprocal.correct(self, original: Distances) -> Distances {
+  require original.item_count() == @circles.size
 
-  overlaps = parallel.map(@circles, circle => @overlaps_with(circle))
-  Distances.by(
-    @circles.size,
-    (a, b) => jaccard(overlaps[b][a], @circles[a].size, @circles[b].size),
-  ) catch _ {
+  claim result.has_same_pairs(original) and result.are_from_zero_to_one()
+
+  (if original.is_complete() {
+    @correct_all_pairs()
+  } else {
+    @correct_known_pairs(original)
+  }) catch _ {
     panic("no circle is empty")
   }
+}
+
+// A table of all the overlaps is the quickest way, if they're all needed.
+fn SharedReciprocal.correct_all_pairs(self) -> Distances fails Problem {
+  claim if succeeds { result.are_from_zero_to_one() }
+
+  overlaps = parallel.map(@circles, circle => @overlaps_with(circle))
+  Distances.by(@circles.size, (a, b) => jaccard(overlaps[b][a], @circles[a].size, @circles[b].size))
+}
+
+fn SharedReciprocal.correct_known_pairs(self, original: Distances) -> Distances fails Problem {
+  require original.item_count() == @circles.size
+
+  claim if succeeds { result.are_from_zero_to_one() }
+
+  sets = parallel.map(@circles, circle => Set.of(circle))
+  original.remeasured((a, b, _) => {
+    jaccard(@circles[a].count(member => sets[b].has(member)), @circles[a].size, @circles[b].size)
+  })
 }
 
 // The corrected distance from a query to each candidate. They come with the nearest first.

@@ -1,10 +1,10 @@
 import json
-import ./samples { Sample, on_line, row_of }
+import ./samples { Sample, expect_of_five, five_results, on_line, results_of, row_of }
 
 fn corrected(original: Distances, neighborhood: Int) -> Distances {
   require 1 <= neighborhood < original.item_count()
 
-  SharedReciprocal.fit(original, neighborhood).correct()
+  SharedReciprocal.fit(original, neighborhood).correct(original)
 }
 
 // Whether a neighborhood of `size` has room for all the distances in `row` up to `distance`.
@@ -15,9 +15,8 @@ fn has_room(row: [F64], distance: F64, size: Int) -> Bool {
 fn circle_of(item: Int, original: Distances, size: Int) -> Set<Int> {
   Set.of(List.filled_by(original.item_count(), other => other).filter(other => {
     other == item
-      or [item, other].all(
-        end => has_room(row_of(end, original), original.between(item, other), size)
-      )
+      or (original.get(item, other) is some(distance)
+        and [item, other].all(end => has_room(row_of(end, original), distance, size)))
   }))
 }
 
@@ -92,4 +91,30 @@ test "large circles are read back without delay" {
   circles = List.filled(2000, members).join(",")
   saved = "\{\"neighborhood\":1999,\"radii\":{radii},\"circles\":[{circles}]}"
   expect json.decode<SharedReciprocal>(saved).item_count() == 2000
+}
+
+test "search results get a distance for each known pair, and for no other" {
+  expect_of_five(corrected(Distances.from_results(five_results()), 2), [
+    0.0, 0.0, 1.0, 1.0, 0.0, 0.0,
+  ])
+}
+
+test "a tie among partners is left out of a neighborhood, whichever of them gave their pairs" {
+  original = Distances.from_results(results_of([[(2, 1.0)], [(2, 1.0)], [(0, 1.0)], [(2, 1.0)]]))
+  distances = corrected(original, 1)
+  expect [0, 1, 3].all(item => distances.get(item, 2) == 1.0)
+}
+
+test "search results agree with intersecting the sets" (sample: Sample) {
+  original = Distances.from_results(sample.results())
+  size = sample.size_for(original)
+  circles = List.filled_by(sample.item_count, item => circle_of(item, original, size))
+  distances = corrected(original, size)
+  for b in 0..sample.item_count {
+    for a in 0..b {
+      likeness =
+        F64(circles[a].intersection(circles[b]).size) / F64(circles[a].union(circles[b]).size)
+      expect distances.get(a, b) == original.get(a, b).map(_ => 1.0 - likeness)
+    }
+  }
 }
