@@ -4,7 +4,7 @@ import bytes { Bytes }
 import json { Json }
 import ./lists { Neighbor, are_candidates, are_finite, has_no_repeats, is_nearer }
 import ./local_scaling { LocalScaling }
-import ./mutual_proximity { MutualProximity }
+import ./mutual_proximity { MutualProximity, PartialProximity }
 import ./problem { Problem }
 import ./results { Candidate }
 import ./shared_reciprocal { SharedReciprocal }
@@ -14,6 +14,7 @@ pub type Model =
   | local_scaling(LocalScaling)
   | mutual_proximity(MutualProximity)
   | shared_reciprocal(SharedReciprocal)
+  | partial_proximity(PartialProximity)
 
 // A correction that's fitted to a collection. It doesn't need the collection's distances any more,
 // and queries don't change it. It can be saved as JSON or as bytes.
@@ -29,6 +30,7 @@ pub fn Adjustment.item_count(self) -> Size {
     :local_scaling(model) => model.item_count()
     :mutual_proximity(model) => model.item_count()
     :shared_reciprocal(model) => model.item_count()
+    :partial_proximity(model) => model.item_count()
   }
 }
 
@@ -130,5 +132,6 @@ fn Adjustment.correct_query(self, candidates: [Neighbor]) -> List<F64> {
     :local_scaling(model) => model.correct_query(candidates)
     :mutual_proximity(model) => model.correct_query(candidates)
     :shared_reciprocal(model) => model.correct_query(candidates)
+    :partial_proximity(model) => model.correct_query(candidates)
   }
 }

@@ -4,7 +4,7 @@ import json
 import ./correction { Method }
 import ./distances { Distances }
 import ./options { Options }
-import ./samples { Sample, noisy_pairs, on_line, row_of }
+import ./samples { Sample, five_results, noisy_pairs, on_line, row_of }
 
 fn fitted(method: Method, distances: Distances, neighborhood: Int) -> Adjustment {
   correction.apply(method, distances, Options { list_size: 1, neighborhood }).adjustment
@@ -222,8 +222,23 @@ test "circles are still written as the first release wrote them, so it can read 
   expect codec.hex(bytes.encode(adjustment)) == circles_saved_as_hex
 }
 
+// The last release before search results wrote this, for the same collection.
+const rows_saved_as_hex = "81d1d6c1983281af9964"
+  + "f103000000000000f03f00000000000008400000000000001c40"
+  + "f103000000000000f03f00000000000000400000000000001840"
+  + "f103000000000000004000000000000008400000000000001040"
+  + "f103000000000000104000000000000018400000000000001c40"
+
+test "a matrix's mutual proximity is still read and written as it was" {
+  adjustment = fitted(:mutual_proximity, on_line([0.0, 1.0, 3.0, 7.0]), 2)
+  expect json.encode(adjustment) == saved_as_json(:mutual_proximity)
+  saved = bytes.encode(adjustment)
+  expect codec.hex(saved) == rows_saved_as_hex and bytes.try_decode<Adjustment>(saved) == adjustment
+}
+
 test "bytes with any bit flipped are refused, or still give finite distances" {
-  saved = bytes.encode(fitted(each(Method.all), on_line([0.0, 1.0, 2.5, 7.0]), 2))
+  distances = each(on_line([0.0, 1.0, 2.5, 7.0]), Distances.from_results(five_results()))
+  saved = bytes.encode(fitted(each(Method.all), distances, 2))
   var refused = 0
   for bit in 0..8 * saved.size {
     var damaged = copy saved
@@ -271,4 +286,78 @@ test "saving and reading take work in proportion to what's saved, at the largest
   adjustment = of_model(model_of(each(Method.all), distances, 1999))
   expect bytes.try_decode<Adjustment>(bytes.encode(adjustment)) == adjustment
   expect json.try_decode<Adjustment>(json.encode(adjustment)) == adjustment
+}
+
+// The adjustment of the five search results, after it's been saved and read back in both formats.
+fn read_back(method: Method) -> Adjustment {
+  adjustment = fitted(method, Distances.from_results(five_results()), 2)
+  from_json = json.decode<Adjustment>(json.encode(adjustment))
+  bytes.try_decode<Adjustment>(bytes.encode(from_json)) else panic("unreadable")
+}
+
+fn expect_scores(ranked: [Neighbor], expected: [(Int, F64)]) {
+  expect ranked.map(neighbor => neighbor.item) == expected.map(((item, _)) => item)
+  for at, (_, distance) in expected { expect ranked[at].distance.is_near(distance, 1e-15) }
+}
+
+test "the saved adjustments of search results rerank a shortlist" {
+  shortlist = [(0, 3.5), (4, 4.0), (3, 6.0)].map(((item, distance)) => Candidate { item, distance })
+  expect_scores(read_back(:local_scaling).rerank_shortlist(shortlist), [
+    (4, -1.0 / 16.0),
+    (0, 7.0 / 16.0),
+    (3, 17.0 / 16.0),
+  ])
+
+  expect_scores(read_back(:mutual_proximity).rerank_shortlist(shortlist), [
+    (4, 9.0 / 25.0),
+    (0, 3.0 / 5.0),
+    (3, 16.0 / 25.0),
+  ])
+
+  expect_scores(read_back(:shared_reciprocal).rerank_shortlist(shortlist), [
+    (4, 1.0 / 3.0),
+    (3, 2.0 / 3.0),
+    (0, 1.0),
+  ])
+}
+
+test "an item's non-partners are farther than any query" {
+  expect_scores(read_back(:mutual_proximity).rerank([3.5, 9.0, 9.0, 6.0, 4.0]), [
+    (4, 9.0 / 25.0),
+    (0, 3.0 / 5.0),
+    (3, 16.0 / 25.0),
+    (1, 22.0 / 25.0),
+    (2, 22.0 / 25.0),
+  ])
+}
+
+test "every adjustment that's fitted to search results can be read back" (sample: Sample) {
+  distances = Distances.from_results(sample.results())
+  for method in Method.all {
+    adjustment = fitted(method, distances, sample.size_for(distances))
+    expect json.try_decode<Adjustment>(json.encode(adjustment)) == adjustment
+    expect bytes.try_decode<Adjustment>(bytes.encode(adjustment)) == adjustment
+  }
+}
+
+fn reads_partial_rows(rows: Str, counts: Str) -> Bool {
+  is_readable("\{\"partial_proximity\":\{\"rows\":{rows},\"non_partner_counts\":{counts}}}")
+}
+
+test reads_partial_rows {
+  "[[1,2],[1],[2]]", "[0,1,1]"     => true
+  "[[1],[1],[2]]", "[0,1,1]"       => false  // A row has lost a distance.
+  "[[1,2],[1,2],[2]]", "[0,1,1]"   => false  // One has gained a distance.
+  "[[1,2],[1]]", "[0,1]"           => false  // An item is missing.
+  "[[1,2],[1],[2]]", "[0,1]"       => false  // A count is missing.
+  "[[1,2],[1],[2]]", "[0,1,1,1]"   => false  // There's one too many.
+  "[[1,2,3],[1],[2]]", "[-1,1,1]"  => false  // Item 0 has more partners than there are.
+  "[[1],[1],[]]", "[1,1,2]"        => false  // Item 2 has none.
+  "[[2,1],[1],[2]]", "[0,1,1]"     => false  // A row is out of order.
+  `[[1,2],[1],["NaN"]]`, "[0,1,1]" => false
+  "[]", "[]"                       => false
+}
+
+test "a matrix's mutual proximity still has to have whole rows" {
+  expect not reads_rows("[[1,2],[1],[2]]")
 }

@@ -4,7 +4,7 @@ import ./adjustment { Adjustment, Model }
 import ./distances { Distances }
 import ./lists { Lists, are_nearest, find_lists }
 import ./local_scaling { LocalScaling }
-import ./mutual_proximity { MutualProximity }
+import ./mutual_proximity { MutualProximity, PartialProximity }
 import ./options { Options }
 import ./shared_reciprocal { SharedReciprocal }
 
@@ -42,6 +42,10 @@ fn fit(method: Method, original: Distances, neighborhood: Int) -> (Distances, Mo
     :local_scaling => {
       model = LocalScaling.fit(find_lists(original, original, neighborhood))
       (model.correct(original), :local_scaling(model))
+    }
+    :mutual_proximity if not original.is_complete() => {
+      model = PartialProximity.fit(original)
+      (model.correct(original), :partial_proximity(model))
     }
     :mutual_proximity => {
       model = MutualProximity.fit(original)
