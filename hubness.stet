@@ -39,6 +39,11 @@ pub fn analyze(
   claim if succeeds { comparison.recommends_soundly(result, matches) }
   claim if succeeds { comparison.recommends_the_best(result, matches) }
   claim if succeeds {
+    result.matches_out_of_reach == comparison.out_of_reach_in(distances, matches)
+  }
+
+  claim if succeeds and distances.is_complete() { result.matches_out_of_reach == 0 }
+  claim if succeeds {
     lists.are_nearest(result.original.lists, distances, distances)
   }
 

@@ -28,6 +28,10 @@ pub type Outcome {
 pub type Report {
   pub readonly original: Outcome,
   pub readonly corrections: List<Outcome>,
+
+  // The number of known matches whose pairs are unknown, so that no list can hold them. Longer
+  // search results may reach them.
+  pub readonly matches_out_of_reach: Int,
   recommended_at: Size?,
 }
   claim if @recommended_at is some(at) { at < @corrections.size }
@@ -105,11 +109,16 @@ spec fn found_in(lists: Lists, matches: Set<Match>) -> Int {
   )
 }
 
+pub spec fn out_of_reach_in(distances: Distances, matches: Set<Match>) -> Int {
+  matches.keys().count(known => not distances.are_partners(known.item, known.partner))
+}
+
 pub fn compare(distances: Distances, options: Options, matches: Set<Match>) -> Report {
   proved require options.suits(distances)
   proved require every known in matches { known.suits(distances.item_count()) }
 
   claim recommends_soundly(result, matches) and recommends_the_best(result, matches)
+  claim result.matches_out_of_reach == out_of_reach_in(distances, matches)
   claim identical(result.original.lists, find_lists(distances, distances, options.list_size))
   claim are_nearest(result.original.lists, distances, distances)
   claim answers(result.original, distances.item_count(), options, matches)
@@ -139,7 +148,14 @@ pub fn compare(distances: Distances, options: Options, matches: Set<Match>) -> R
     helps(outcome, original) == improves_on(original.lists, outcome.lists, matches)
   }
 
-  Report { recommended_at: choose(original, corrections), original, corrections }
+  matches_out_of_reach =
+    matches.keys().count(known => distances.get(known.item, known.partner) is none)
+  Report {
+    recommended_at: choose(original, corrections),
+    original,
+    corrections,
+    matches_out_of_reach,
+  }
 }
 
 fn assess(
