@@ -143,8 +143,9 @@ pub fn Distances.item_count(self) -> Size {
 pub fn Distances.is_complete(self) -> Bool { @pairs is :complete(_) }
 
 // The distance between two items, in either order, or none if they aren't a known pair. An item is
-// at 0 from itself.
-pub fn Distances.get(self, a: Int, b: Int) -> F64? {
+// at 0 from itself. Without `inline` here and on `between`, analyzing a matrix takes half as long
+// again.
+pub inline fn Distances.get(self, a: Int, b: Int) -> F64? {
   claim if result is some(distance) { distance.is_finite() }
 
   if not (0 <= a < @item_count() and 0 <= b < @item_count()) { return none }
@@ -156,7 +157,7 @@ pub fn Distances.get(self, a: Int, b: Int) -> F64? {
 }
 
 // The same, for a pair that has to be known, as they all are unless they came from search results.
-pub fn Distances.between(self, a: Int, b: Int) -> F64 {
+pub inline fn Distances.between(self, a: Int, b: Int) -> F64 {
   require 0 <= a < @item_count(), 0 <= b < @item_count()
 
   claim result.is_finite() and identical(@get(a, b), some(result))

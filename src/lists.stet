@@ -193,6 +193,9 @@ fn nearest(candidates: [Neighbor], count: Size) -> List<Neighbor> {
   }
 
   keep_nearest(edit best, count)
+
+  // A report keeps four lists for each item, so their spare room would be most of its memory.
+  best.shrink_to_fit()
   best
 }
 
