@@ -49,7 +49,7 @@ pub fn Distances.from_rows(rows: [List<F64>]) -> Distances fails Problem {
     })
 
   claim if succeeds {
-    result.item_count() == rows.size and every a, row in rows {
+    result.is_complete() and result.item_count() == rows.size and every a, row in rows {
       every b, distance in row { a == b or result.get(a, b) == distance }
     }
   }
@@ -84,11 +84,26 @@ pub fn Distances.from_results(results: [List<Candidate>]) -> Distances fails Pro
     }
   }
 
+  claim if succeeds {
+    result.is_complete() == every a in 0..results.size {
+      every b in 0..results.size { a == b or distance_in(results, a, b) is not none }
+    }
+  }
+
   partners = Partners.of(results)
+  prove every a, row in partners.rows {
+    (row.size == results.size - 1)
+      == every b in 0..results.size { a == b or distance_in(results, a, b) is not none }
+  } by {
+    partners.row_fits(a)
+  }
 
   // Results that hold every pair are kept as a matrix is, so nothing can treat the two differently.
   if partners.rows.all(row => row.size == results.size - 1) {
-    return Distances.by(results.size, (a, b) => partners.rows[b][a].distance)
+    return Distances.by(
+      results.size,
+      (a, b) => partners.get(a, b) else panic("every pair is known"),
+    )
   }
 
   Distances { pairs: :partial(partners) }
@@ -172,7 +187,9 @@ pub spec fn Distances.are_partners(self, a: Int, b: Int) -> Bool {
 pub fn Distances.partner_count(self, item: Int) -> Size {
   require 0 <= item < @item_count()
 
-  claim result < @item_count()
+  claim result < @item_count() by {
+    if @pairs is :partial(partners) { partners.row_fits(item) }
+  }
 
   match @pairs {
     :complete(triangle) => triangle.size - 1
@@ -203,11 +220,18 @@ internal fn Distances.partners_of(self, item: Int) -> List<Int> {
   match @pairs {
     :complete(triangle) => {
       later_count = triangle.size - 1 - item
-      List.filled_by(triangle.size - 1, at => if at < later_count {
+      others = List.filled_by(triangle.size - 1, at => if at < later_count {
         item + 1 + at
       } else {
         at - later_count
       })
+
+      prove every other in 0..triangle.size {
+        other == item
+          or others[if other > item { other - item - 1 } else { other + later_count }] == other
+      }
+
+      others
     }
     :partial(partners) => {
       others = partners.rows[item].map(partner => partner.item)
@@ -226,4 +250,38 @@ pub spec fn Distances.are_from_zero_to_one(self) -> Bool {
 
 pub proof fn distances_are_symmetric(distances: Distances, a: Int, b: Int) {
   claim identical(distances.get(a, b), distances.get(b, a))
+}
+
+// Results that give every pair a matrix's distance make that very matrix. So they get its answers.
+pub proof fn whole_results_are_the_matrix(results: [List<Candidate>], matrix: Distances) {
+  require matrix.is_complete(), matrix.item_count() == results.size
+  require every a in 0..results.size {
+    every b in 0..results.size {
+      a == b or identical(distance_in(results, a, b), matrix.get(a, b))
+    }
+  }
+
+  claim if Distances.from_results(results) returns searched { identical(searched, matrix) }
+
+  if Distances.from_results(results) returns searched { matrices_are_identical(searched, matrix) }
+}
+
+proof fn matrices_are_identical(first: Distances, second: Distances) {
+  require first.is_complete(), second.is_complete(), first.item_count() == second.item_count()
+  require every b in 0..first.item_count() {
+    every a in 0..b { identical(first.get(a, b), second.get(a, b)) }
+  }
+
+  claim identical(first, second)
+
+  if first.pairs is :complete(ones) and second.pairs is :complete(others) {
+    prove every b in 0..ones.size {
+      every a in 0..b { identical(ones[b][a], others[b][a]) }
+    } by {
+      prove identical(first.get(a, b), second.get(a, b))
+    }
+
+    prove every b in 0..ones.size { identical(ones[b], others[b]) }
+    prove identical(ones, others)
+  }
 }

@@ -10,7 +10,7 @@ pub spec fn are_valid(results: [List<Candidate>]) -> Bool {
   every item, found in results { are_valid_for(item, found, results.size) }
 }
 
-spec fn are_valid_for(item: Int, found: [Candidate], item_count: Int) -> Bool {
+pub spec fn are_valid_for(item: Int, found: [Candidate], item_count: Int) -> Bool {
   every at, given in found {
     if given.item != item {
       0 <= given.item < item_count
@@ -46,14 +46,27 @@ fn check_results_of(item: Int, found: [Candidate], item_count: Size) fails Probl
 // The distance that the results give two different items, or none if neither found the other.
 pub spec fn distance_in(results: [List<Candidate>], a: Int, b: Int) -> F64? {
   if not (0 <= a < results.size and 0 <= b < results.size) { return none }
-  there = results[min(a, b)].first_where(given => given.item == max(a, b))?.distance
-  back = results[max(a, b)].first_where(given => given.item == min(a, b))?.distance
+  mean_of_given(distance_among(results[a], b), distance_among(results[b], a))
+}
+
+pub spec fn distance_among(found: [Candidate], item: Int) -> F64? {
+  found.first_where(given => given.item == item)?.distance
+}
+
+pub spec fn mean_of_given(there: F64?, back: F64?) -> F64? {
   if there is some(x) and back is some(y) { midpoint(x, y) } else { there else back }
 }
 
 // Halving first would round the smallest numbers, so that's only for a sum that overflows.
 pub fn midpoint(a: F64, b: F64) -> F64 {
-  claim if a.is_finite() and b.is_finite() { result.is_finite() }
-
   if (a + b).is_finite() { (a + b) / 2.0 } else { a / 2.0 + b / 2.0 }
+}
+
+pub proof fn midpoint_is_symmetric(a: F64, b: F64) {
+  require a.is_finite(), b.is_finite()
+
+  claim identical(midpoint(a, b), midpoint(b, a))
+
+  prove identical(a + b, b + a)
+  prove identical(a / 2.0 + b / 2.0, b / 2.0 + a / 2.0)
 }

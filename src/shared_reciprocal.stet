@@ -187,8 +187,17 @@ fn SharedReciprocal.correct_known_pairs(self, original: Distances) -> Distances 
 
   sets = parallel.map(@circles, circle => Set.of(circle))
   original.remeasured((a, b, _) => {
-    jaccard(@circles[a].count(member => sets[b].has(member)), @circles[a].size, @circles[b].size)
+    jaccard(overlap_of(@circles[a], sets[b]), @circles[a].size, sets[b].size)
   })
+}
+
+fn overlap_of(members: [Int], circle: Set<Int>) -> Int {
+  claim 0 <= result <= members.size
+  claim if has_each_once(members) { result <= circle.size } by {
+    pigeonhole(members.filter(member => circle.has(member)), member => member, circle.keys())
+  }
+
+  members.count(member => circle.has(member))
 }
 
 // The corrected distance from a query to each candidate. They come with the nearest first.

@@ -15,7 +15,7 @@ fn results_of(owner: Int) -> List<Candidate> {
   })
 }
 
-type Unmet { expectation: Text }
+data Unmet { expectation: Text }
 
 fn check(is_met: Bool, expectation: Str) {
   if not is_met { fail Unmet { expectation } }
