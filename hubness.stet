@@ -53,6 +53,13 @@ pub fn analyze(
     }
   }
 
+  // No pair is made up, so a match that's out of reach is never found.
+  claim if succeeds {
+    every outcome in [result.original] + result.corrections {
+      lists.has_only_known_pairs(outcome.lists, distances)
+    }
+  }
+
   // Every method is tried, and its outcome is what `correct` gives.
   claim if succeeds {
     every at, method in Method.all {

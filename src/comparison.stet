@@ -4,7 +4,7 @@ import ./adjustment { Adjustment }
 import ./correction { Correction, Method }
 import ./distances { Distances }
 import ./imbalance { Imbalance, surplus_of }
-import ./lists { Lists, are_nearest, find_lists }
+import ./lists { Lists, are_nearest, find_lists, has_only_known_pairs }
 import ./options { Options }
 
 // Says that `partner` belongs in `item`'s list. To expect the reverse too, add a second Match.
@@ -126,6 +126,8 @@ pub fn compare(distances: Distances, options: Options, matches: Set<Match>) -> R
     answers(outcome, distances.item_count(), options, matches)
   }
 
+  claim has_only_known_pairs(result.original.lists, distances)
+  claim every outcome in result.corrections { has_only_known_pairs(outcome.lists, distances) }
   claim every at, method in Method.all {
     is_outcome_of(result.corrections[at], correction.apply(method, distances, options), distances)
   }

@@ -2,7 +2,7 @@
 
 import ./adjustment { Adjustment, Model }
 import ./distances { Distances }
-import ./lists { Lists, are_nearest, find_lists }
+import ./lists { Lists, are_nearest, find_lists, has_only_known_pairs }
 import ./local_scaling { LocalScaling }
 import ./mutual_proximity { MutualProximity, PartialProximity }
 import ./options { Options }
@@ -23,6 +23,7 @@ pub fn apply(method: Method, original: Distances, options: Options) -> Correctio
 
   claim result.lists.list_size == options.list_size
     and are_nearest(result.lists, result.distances, original)
+  claim has_only_known_pairs(result.lists, original)
   claim result.adjustment.item_count() == original.item_count()
   claim if method != :local_scaling { result.distances.are_from_zero_to_one() }
 

@@ -27,6 +27,14 @@ pub spec fn are_nearest(lists: Lists, corrected: Distances, original: Distances)
     and every owner, list in lists.neighbors { holds_nearest(list, owner, corrected, original) }
 }
 
+pub spec fn has_only_known_pairs(lists: Lists, original: Distances) -> Bool {
+  every owner, list in lists.neighbors {
+    every neighbor in list {
+      identical(original.get(owner, neighbor.item), some(neighbor.original_distance))
+    }
+  }
+}
+
 // The list gives partners with their true distances, in order, and leaves out no partner that's
 // nearer than one in it.
 spec fn holds_nearest(
@@ -95,7 +103,7 @@ pub fn find_lists(corrected: Distances, original: Distances, list_size: Int) -> 
   proved require 1 <= list_size, original.has_partners_for(list_size)
 
   claim result.list_size == list_size and result.neighbors.size == original.item_count()
-  claim are_nearest(result, corrected, original)
+  claim are_nearest(result, corrected, original) and has_only_known_pairs(result, original)
 
   neighbors = parallel.filled_by(
     original.item_count(),
