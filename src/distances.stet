@@ -273,15 +273,4 @@ proof fn matrices_are_identical(first: Distances, second: Distances) {
   }
 
   claim identical(first, second)
-
-  if first.pairs is :complete(ones) and second.pairs is :complete(others) {
-    prove every b in 0..ones.size {
-      every a in 0..b { identical(ones[b][a], others[b][a]) }
-    } by {
-      prove identical(first.get(a, b), second.get(a, b))
-    }
-
-    prove every b in 0..ones.size { identical(ones[b], others[b]) }
-    prove identical(ones, others)
-  }
 }

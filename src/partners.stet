@@ -84,9 +84,7 @@ fn others_in_order(item: Int, results: [List<Candidate>]) -> List<Candidate> {
   }
 
   var others = results[item].filter(given => given.item != item)
-  prove others.all_distinct(given => given.item)
   others.sort_by_int(given => given.item)
-  prove others.all_distinct(given => given.item)
   others
 }
 
@@ -104,7 +102,6 @@ fn finders_of(found: [List<Candidate>]) -> List<List<Candidate>> {
 
   var finders = List.filled(found.size, List<Candidate>())
   for finder, row in found {
-    invariant finders.size == found.size
     invariant every item, list in finders { is_row_of(item, list, finder) }
     invariant every a in 0..found.size {
       every b in 0..finder {
@@ -114,7 +111,6 @@ fn finders_of(found: [List<Candidate>]) -> List<List<Candidate>> {
 
     spec before = finders
     for at, given in row {
-      invariant finders.size == found.size
       invariant every item, list in finders {
         if distance_among(row[..at], item) is some(distance) {
           identical(list, before[item] + [Candidate { item: finder, distance }])
@@ -155,7 +151,6 @@ fn merged(found: [Candidate], finders: [Candidate]) -> List<Candidate> {
   var row = averaged + finders.filter(finder => distance_to(finder.item, found) is none)
   prove row.all_distinct(partner => partner.item)
   row.sort_by_int(partner => partner.item)
-  prove row.all_distinct(partner => partner.item)
   row
 }
 

@@ -67,6 +67,5 @@ pub proof fn midpoint_is_symmetric(a: F64, b: F64) {
 
   claim identical(midpoint(a, b), midpoint(b, a))
 
-  prove identical(a + b, b + a)
   prove identical(a / 2.0 + b / 2.0, b / 2.0 + a / 2.0)
 }
