@@ -39,8 +39,8 @@ These hold for search results too. When all the distances are given, every other
   all fit, are all left out. That goes for a query's neighborhood too. A neighborhood that left out
   a tie takes in a query that's nearer than the tie, however slightly. It doesn't take in one that's
   level with the tie, unless that's at the lowest finite F64.
-- A group of identical items that doesn't fit in a neighborhood is at 1, the farthest, by shared
-  reciprocal neighbors. Its items still list each other first.
+- A group of identical items that are all partners, and that doesn't fit in a neighborhood, is at 1,
+  the farthest, by shared reciprocal neighbors. Its items still list each other first.
 - Hubs that are equally popular come in the order of their item numbers.
 - A known match has a direction: it's found if the partner is in the item's list.
 - Of the corrections that help, the one that finds the most matches is recommended. A tie goes to

@@ -38,6 +38,55 @@ fn main() {
 For a larger example, run `stet run demo/main.stet`. Among its 200 recordings, the correction cuts
 the orphans from 90 to 4, and puts the right song first for 79 of 100 new queries in place of 45.
 
+## From a search index's results
+A large collection has too many distances to give them all. Each item's nearest hundred or so are
+enough, as a search index returns them.
+
+```stet
+import local/hubness { Candidate, Distances, Match, Options }
+
+fn found(item: Int, distance: F64) -> Candidate { Candidate { item, distance } }
+
+fn main() {
+  // Each item's results, in any order. If they have the item itself, that's ignored.
+  distances = Distances.from_results([
+    [found(1, 1.0), found(2, 2.0)],
+    [found(0, 1.0), found(2, 6.0)],
+    [found(0, 2.0), found(1, 6.0)],
+    [found(0, 3.0), found(4, 5.0)],
+    [found(0, 4.0), found(3, 5.0)],
+  ])
+
+  matches = Set.of([Match { item: 4, partner: 3 }, Match { item: 1, partner: 3 }])
+  options = Options { list_size: 1 }
+  report = hubness.analyze(distances, options, matches)
+  Console.print("{report.original.imbalance.hubs}")  // [0]
+  Console.print("{report.best().lists.items()}")  // [[1], [0], [0], [4], [3]]
+  Console.print("{report.matches_out_of_reach}")  // 1, as neither of items 1 and 3 found the other.
+
+  corrected = hubness.correct(distances, :mutual_proximity, options).distances
+  Console.print("{corrected.get(3, 4) == 0.4375} {corrected.get(1, 3) is none}")  // true true
+
+  // A later query gives its own results.
+  ranked = report.best().adjustment.rerank_shortlist([found(0, 3.5), found(4, 4.0), found(3, 6.0)])
+  Console.print("{ranked[0].item}")  // 4
+}
+```
+
+A pair is *known* if either of its items has the other in its results. If both do, its distance is
+the mean of the two. An item's *partners* are those that it has a known pair with, whichever gave
+it, and its lists are chosen from them. In the corrections, an unknown pair counts as farther than
+every known pair and every query.
+
+**A pair that neither item found can't be listed, so fetch several times the list size.**
+`report.matches_out_of_reach` is the number of your known matches that are lost in that way.
+
+Results may differ in length, or be empty. These are refused, naming the item that's at fault:
+- A result that isn't in the collection. If your index pads its results with -1, remove those.
+- The same other item twice in one item's results.
+- A distance to another item that isn't finite.
+- Fewer partners than the list size, or than a neighborhood that you chose.
+
 ## The calls
 Items are numbered from 0. A distance is any finite number for which smaller means nearer, so negate
 a similarity. A call that refuses its input fails with a `Problem`, which says what's wrong.
@@ -47,18 +96,23 @@ a similarity. A call that refuses its input fails with a `Problem`, which says w
 | `Distances.from_rows(rows)` | Reads a symmetric matrix, and ignores its diagonal. |
 | `Distances.from_rows_averaged(rows)` | Reads a matrix whose two directions may differ, if only by rounding, and uses their mean. |
 | `Distances.by(count, (a, b) => …)` | Measures each pair once, with no matrix to build. |
+| `Distances.from_results(results)` | Reads each item's search results, as a list of `Candidate`s. |
+| `distances.get(a, b)`, `distances.between(a, b)` | A pair's distance. For an unknown pair the first gives none and the second panics, so use `get` with search results. |
+| `distances.partner_count(item)`, `distances.is_complete()` | How many partners an item has, and whether every pair is known. |
 | `analyze(distances, options, matches)` | Returns a `Report`. The options and the matches can be left out. |
 | `report.original`, `report.corrections` | Each `Outcome` has its `method`, `lists`, `imbalance`, `matches_found` and `adjustment`. |
+| `report.matches_out_of_reach` | The number of known matches whose pairs are unknown. With all the distances given, it's 0. |
 | `report.recommended()`, `report.best()` | The recommended outcome. If no correction helps, the first gives none and the second gives the original. |
-| `correct(distances, method, options)` | Applies one method, and returns all the corrected `distances`, the `lists` and the `adjustment`. |
+| `correct(distances, method, options)` | Applies one method, and returns the corrected `distances` of all the known pairs, the `lists` and the `adjustment`. |
 | `Imbalance.of(neighbor_lists(distances, 10))` | Only measures: `appearances`, `hubs`, `orphans`, `surplus`, `surplus_share` and `skewness`. |
 | `adjustment.rerank(query_distances)` | Ranks all the items for a query from outside the collection. |
 | `adjustment.rerank_shortlist(candidates)` | Ranks just a query's nearest items, as a search index returns them. |
 | `json.encode(adjustment)`, `bytes.encode(adjustment)` | Saves an adjustment, to read back as an `Adjustment`. |
 
 `Options` has `list_size`, which is 10 by default, and `neighborhood`, the number of neighbors that
-a correction learns from. That's twice the list size by default, or all the other items if there
-are fewer. Both have to be less than the number of items.
+a correction learns from. That's twice the list size by default, or the fewest partners that any
+item has, if that's less. Neither can be more than any item's number of partners. When all the
+distances are given, an item's partners are all the other items.
 
 An item's fair share is to be in `list_size` lists. It's a hub if either of these is true:
 - It's in more than twice its fair share of the lists.
@@ -74,12 +128,17 @@ list places that items hold beyond their fair share.
 | Method | A pair is near if | Its distances | Its adjustment keeps |
 |-|-|-|-|
 | `:local_scaling` | its distance is small compared with the usual spacing around its two items (CSLS) | are half of what the distance exceeds that spacing by, so negative for a pair that's nearer than usual | a number for each item |
-| `:mutual_proximity` | each item ranks the other highly | are from 0 to 1 | each item's distances to all the others |
+| `:mutual_proximity` | each item ranks the other highly | are from 0 to 1 | each item's distances to all its partners |
 | `:shared_reciprocal` | its items share reciprocal neighbors, which suits groups more than pairs | are from 0 to 1 | a neighborhood for each item |
 
-Time and memory grow with the square of the number of items. On four cores, `analyze` takes about 2
-seconds and 2 GB for 10,000 items. A neighborhood in the thousands is slower: 10 to 20 seconds for
-one of 2,000, and a minute for one of 5,000.
+When all the distances are given, time and memory grow with the square of the number of items. On
+four cores, `analyze` takes about 2 seconds and 2 GB for 10,000 items. A neighborhood in the
+thousands is slower: 10 to 20 seconds for one of 2,000, and a minute for one of 5,000.
+
+With search results, time, memory and saved adjustments grow with the number of results. For 100,000
+items with 100 results each, `analyze` takes about 5 seconds and 1.3 GB, or 17 seconds and 3.2 GB
+with lists of 100. Time grows with the neighborhood too: as many results take 50 seconds with one of
+1,000.
 
 ## Limits
 - **A recommendation can lose true matches,** above all when none are known, since the imbalance
@@ -91,6 +150,9 @@ one of 2,000, and a minute for one of 5,000.
   the items, or remove duplicates first.
 - **With squared distances, local scaling can rank another item above an exact copy.** For items at
   0, 1 and -10 on a line, a query at 0 gets the item at 1 first. So take square roots first.
+- **With search results, a correction can rank another item above an exact copy.** If an item found
+  just one of four copies, mutual proximity can put it first in that copy's list. So fetch more
+  results than an item has copies, or remove duplicates first.
 - **Rounding can settle a near tie in local scaling,** which has no tolerance for nearly equal
   distances. So a change of units, such as giving the same distances in tenths, can change its
   lists, and so the recommendation.
@@ -103,10 +165,15 @@ one of 2,000, and a minute for one of 5,000.
   each outcome of a report and its own lists.
 - No item is its own neighbor, and no list names an item twice.
 - Each list from `neighbor_lists`, `correct` or `analyze`, including those of `report.best()`, has
-  the size that you asked for, is in order, and leaves out no item that's nearer than one in it.
+  the size that you asked for, is in order, and leaves out no partner that's nearer than one in it.
   Equal corrected distances are ordered by the original ones.
+- No pair is made up. Every listed neighbor is a partner, with that pair's original distance, and a
+  pair has a corrected distance just if it's known.
+- Those three calls refuse a list size or a neighborhood just if it's less than 1, or more than some
+  item's number of partners.
 - A report has an outcome for every method, with the lists and the adjustment that `correct` gives.
-  Each outcome's `matches_found` is the number of known matches in its lists.
+  Each outcome's `matches_found` is the number of known matches in its lists, and
+  `matches_out_of_reach` is the number whose pairs are unknown.
 - Corrected distances are finite, and the same in both directions. Those of mutual proximity and of
   shared reciprocal neighbors are from 0 to 1.
 - A correction is recommended only if its lists have a smaller surplus than the original lists and
@@ -122,29 +189,40 @@ one of 2,000, and a minute for one of 5,000.
 - The parts of a fitted adjustment fit together, in the ways that NOTES.md lists for a saved one.
 - `Distances.from_rows` accepts just the square, symmetric matrices that are finite off the
   diagonal, and keeps their distances.
+- `Distances.from_results` accepts just the results in which each item has, apart from itself, only
+  items of the collection, once each, at finite distances. A pair is known just if one of its items
+  found the other. It has the distance that was given, or the mean of two. The arithmetic of that
+  mean is only tested.
+- Results that give every pair a matrix's distance make the very same `Distances` as that matrix, so
+  every call gives them the same answers.
 
 **Where the proofs stop.** They cover calls that return, and rely on the claims of Stet's own
 libraries. They take the corrected distances as they're computed, so they don't show that a formula
 is right, or that two distances which should be equal are. `Distances.by` is proved to keep what it
 measures only for the measures that this package and its demo give it.
 
-**Checked at run time.** That fitting a correction produces no infinity, and parts whose sizes
-agree, is checked on every call. That a saved adjustment's parts fit together is checked each time
-that one is read, in time that grows with its size. It has no checksum.
+**Checked at run time.** That the mean of two results is finite, and that fitting a correction
+produces no infinity, and parts whose sizes agree, is checked on every call. That a saved
+adjustment's parts fit together is checked each time that one is read, in time that grows with its
+size. It has no checksum.
 
 **Only tested.**
 - The three formulas, for the collection and for queries, against plain versions and cases worked
   by hand, and that each method uses its own.
+- That the formulas treat an unknown pair as they would one that's farther than all the rest.
 - That rounding doesn't break a tie in a formula, against exact arithmetic. NOTES.md has the limit.
 - The order of a list's items when both their distances tie.
 - That no corrected distance depends on how the items are numbered.
 - That mutual proximity and shared reciprocal neighbors tell apart distances that differ however
   slightly, in the collection and for a query.
-- That nothing is ranked before an exact copy. In local scaling that needs distances that obey the
-  triangle inequality, which squared ones don't.
+- That nothing is ranked before an exact copy, when all the distances are given. In local scaling
+  that needs distances that obey the triangle inequality, which squared ones don't.
 - That a shortlist gets the full query's distances, if it's longer than a neighborhood and all the
   items that it leaves out are farther.
 - That the original outcome's adjustment leaves a query's distances alone.
 - Which known matches are refused, the default neighborhood, `from_rows_averaged`, `surplus_share`
   and the skewness.
+- Which item a refusal names.
 - That a saved adjustment reads back as it was.
+- The time for 100,000 items' results, and the size of their saved adjustments. Memory is measured
+  by hand.

@@ -26,6 +26,36 @@ test "five items' results are measured, corrected and compared" {
   ]
 }
 
+test "the README's example" {
+  distances = Distances.from_results(five_results())
+  options = Options { list_size: 1 }
+  corrected = hubness.correct(distances, :mutual_proximity, options).distances
+  expect corrected.get(3, 4) == 0.4375 and corrected.get(1, 3) is none
+
+  matches = Set.of([Match { item: 4, partner: 3 }, Match { item: 1, partner: 3 }])
+  shortlist = results_of([[(0, 3.5), (4, 4.0), (3, 6.0)]])[0]
+  ranked =
+    hubness.analyze(distances, options, matches).best().adjustment.rerank_shortlist(shortlist)
+  expect ranked[0].item == 4
+}
+
+test "the README's item outranks exact copies, unless it found them all" {
+  // Items 0 to 3 are copies, and item 4 is at 1 from them.
+  (found_count, first) = each((1, 4), (4, 1))
+  distances = Distances.from_results(results_of([
+    [],
+    [(0, 0.0)],
+    [(0, 0.0), (1, 0.0)],
+    [(0, 0.0), (1, 0.0), (2, 0.0)],
+    List.filled_by(found_count, item => (item, 1.0)),
+    [(6, 1.0)],
+    [],
+  ]))
+
+  lists = hubness.correct(distances, :mutual_proximity, Options { list_size: 1 }).lists
+  expect lists.items()[0] == [first]
+}
+
 test "an item with no results of its own gets a full list" {
   distances = Distances.from_results(results_of([
     [(2, 4.0), (0, F64.nan()), (1, 1.0)],
