@@ -1,7 +1,11 @@
 # Notes
 
 ## Open questions about the spec
-None.
+- **May a preferred method be recommended when it doesn't help?** The request for a preference only
+  asks that it be within the margin of the usual choice. But a method can be that near, and still
+  leave the imbalance as it was or find fewer known matches than the original lists do. SPEC.md
+  forbids recommending that (rule 5), so there the usual choice stands and none is passed over,
+  whatever the margin. A user who wants the method anyway can take it from `report.corrections`.
 
 ## Rules that must always hold
 These hold for search results too. When all the distances are given, every other item is a partner.
@@ -12,7 +16,7 @@ These hold for search results too. When all the distances are given, every other
    one in it.
 4. The corrected distance from A to B is the corrected distance from B to A.
 5. A correction is recommended only if it reduces the imbalance without finding fewer of the known
-   matches.
+   matches. That goes for a preferred method too.
 6. Reranking a query only reorders its candidates. None is lost, repeated or made up. They come
    with the nearest first, and their distances are finite.
 7. A report tries every method, and each outcome's numbers are those of its own lists.
@@ -27,6 +31,10 @@ These hold for search results too. When all the distances are given, every other
     matrix.
 13. For search results, time, memory and saved adjustments grow with the number of results, and not
     with the square of the number of items.
+14. A preference never gives up more known matches than the margin.
+15. A preference changes only the choice. Every outcome's lists, numbers and adjustment are what
+    they'd be without it.
+16. With no preferred method, the usual choice is recommended, whatever the margin.
 
 ## Other rules
 - Equal corrected distances are ordered by the original ones. If those tie too, a list takes the
@@ -43,8 +51,12 @@ These hold for search results too. When all the distances are given, every other
   the farthest, by shared reciprocal neighbors. Its items still list each other first.
 - Hubs that are equally popular come in the order of their item numbers.
 - A known match has a direction: it's found if the partner is in the item's list.
-- Of the corrections that help, the one that finds the most matches is recommended. A tie goes to
-  the smaller surplus, and then to the earlier method in the README's table.
+- Of the corrections that help, the one that finds the most matches is the usual choice. A tie goes
+  to the smaller surplus, and then to the earlier method in the README's table.
+- A preferred method that helps replaces the usual choice if it finds at most the margin fewer
+  matches, even with a larger surplus. With no known matches, it always does.
+- A negative margin is refused, with or without a preferred method. If a size is wrong too, the size
+  is named, and if a known match is wrong too, the margin is.
 - Mutual proximity uses all of an item's known distances, so `neighborhood` doesn't affect it. One
   that's too large is still refused.
 - An item may be in its own search results any number of times.
