@@ -1,5 +1,6 @@
-// The sizes that a caller chooses.
+// The sizes that a caller chooses, and the method that they'd rather have.
 
+import ./correction { Method }
 import ./distances { Distances }
 import ./problem { Problem }
 
@@ -10,12 +11,19 @@ pub data Options {
   // The number of an item's nearest neighbors that a correction learns from. By default it's twice
   // `list_size`, or the fewest partners that any item has, if that's less.
   neighborhood: Int? = none,
+
+  // The method to recommend in place of the usual choice, if it helps and is within the margin.
+  preferred_method: Method? = none,
+
+  // How many of the usual choice's known matches to give up, at most, for the preferred method.
+  margin: Int = 0,
 }
 
 pub spec fn Options.suits(self, distances: Distances) -> Bool {
   1 <= @list_size
     and distances.has_partners_for(@list_size)
-    and if @neighborhood is some(size) { 1 <= size and distances.has_partners_for(size) }
+    and (if @neighborhood is some(size) { 1 <= size and distances.has_partners_for(size) })
+    and @margin >= 0
 }
 
 pub fn Options.check(self, distances: Distances) fails Problem {
@@ -32,6 +40,8 @@ pub fn Options.check(self, distances: Distances) fails Problem {
     count = distances.partner_count(item)
     if count < needed { fail :too_few_partners(item, count, needed) }
   }
+
+  if @margin < 0 { fail :bad_margin(@margin) }
 }
 
 internal fn Options.neighborhood_among(self, distances: Distances) -> Int {

@@ -9,6 +9,7 @@ pub type Problem =
   | bad_list_size(size: Int, item_count: Int)
   | bad_neighborhood(size: Int, item_count: Int)
   | too_few_partners(item: Int, count: Int, needed: Int)
+  | bad_margin(margin: Int)
   | bad_match(item: Int, partner: Int)
   | wrong_query_size(size: Int, item_count: Int)
   | query_not_finite(item: Int)
@@ -31,6 +32,7 @@ pub Problem is Shown {
         "neighborhood is {size}, but must be at least 1 and less than the item count, {item_count}"
       :too_few_partners(item, count, needed) =>
         "item {item} has {count.with_noun("partner", "partners")}, but needs {needed}"
+      :bad_margin(margin) => "margin is {margin}, but must be at least 0"
       :bad_match(item, partner) =>
         "the match of {item} with {partner} isn't of two different items in the collection"
       :wrong_query_size(size, item_count) =>

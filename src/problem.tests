@@ -14,4 +14,5 @@ test message {
   :unknown_result(3, -1)     => "the results of item 3 have item -1, which isn't in the collection"
   :repeated_result(3, 4)     => "the results of item 3 have item 4 more than once"
   :too_few_partners(1, 2, 3) => "item 1 has 2 partners, but needs 3"
+  :bad_margin(-1)            => "margin is -1, but must be at least 0"
 }
