@@ -28,7 +28,8 @@ pub type Problem = problem.Problem
 pub type Report = comparison.Report
 
 // Measures the imbalance, tries every correction, and recommends one if any helps. A correction
-// helps if it reduces the imbalance without finding fewer of the known `matches`.
+// helps if it reduces the imbalance without finding fewer of the known `matches`. The options can
+// prefer a method, which is recommended if it helps and is within their margin of the usual choice.
 pub fn analyze(
   distances: Distances,
   options: Options = Options {},

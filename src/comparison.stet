@@ -32,6 +32,9 @@ pub type Report {
   // The number of known matches whose pairs are unknown, so that no list can hold them. Longer
   // search results may reach them.
   pub readonly matches_out_of_reach: Int,
+
+  // The method of the usual choice, if the preferred method is recommended in its place.
+  pub readonly passed_over: Method?,
   recommended_at: Size?,
 }
   claim if @recommended_at is some(at) { at < @corrections.size }
@@ -152,12 +155,8 @@ pub fn compare(distances: Distances, options: Options, matches: Set<Match>) -> R
 
   matches_out_of_reach =
     matches.keys().count(known => distances.get(known.item, known.partner) is none)
-  Report {
-    recommended_at: choose(original, corrections),
-    original,
-    corrections,
-    matches_out_of_reach,
-  }
+  (recommended_at, passed_over) = recommend(original, corrections, options)
+  Report { original, corrections, matches_out_of_reach, passed_over, recommended_at }
 }
 
 fn assess(
@@ -176,8 +175,24 @@ fn assess(
   Outcome { method, lists, imbalance, matches_found, adjustment }
 }
 
-// Of the corrections that help, returns the position of the one that finds the most matches. A tie
-// goes to the smaller surplus, and then to the earlier one.
+// Returns the position of the correction to recommend, and the method that's passed over for it.
+fn recommend(original: Outcome, corrections: [Outcome], options: Options) -> (Size?, Method?) {
+  usual_at = choose(original, corrections) else return (none, none)
+  usual = corrections[usual_at]
+  for at, outcome in corrections {
+    if at == usual_at or outcome.method != options.preferred_method { continue }
+
+    // No margin excuses a method that doesn't help.
+    if helps(outcome, original) and usual.matches_found - outcome.matches_found <= options.margin {
+      return (at, usual.method)
+    }
+  }
+
+  (usual_at, none)
+}
+
+// Returns the position of the usual choice: of the corrections that help, the one that finds the
+// most matches. A tie goes to the smaller surplus, and then to the earlier one.
 fn choose(original: Outcome, corrections: [Outcome]) -> Size? {
   claim if result is some(at) {
     at < corrections.size and helps(corrections[at], original)

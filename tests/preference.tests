@@ -1,12 +1,131 @@
 // Preferring a method, as a user does it.
 
-import hubness { Distances, Match, Method, Options }
-import ../src/samples { five_results }
+import hubness { Distances, Match, Method, Options, Outcome, Report }
+import ../src/samples { Sample, five_results, on_line, results_of }
 
 fn five() -> Distances { Distances.from_results(five_results()) }
 
 fn preferring(preferred_method: Method?, margin: Int) -> Options {
   Options { list_size: 1, preferred_method, margin }
+}
+
+fn matches_of(pairs: [(Int, Int)]) -> Set<Match> {
+  Set.of(pairs.map(((item, partner)) => Match { item, partner }))
+}
+
+fn outcomes(report: Report) -> List<Outcome> { [report.original] + report.corrections }
+
+// The method that's recommended, and the one that was passed over.
+fn choice(report: Report) -> (Method?, Method?) {
+  expect report.best() == (report.recommended() else report.original)
+  (report.recommended()?.method, report.passed_over)
+}
+
+test "a preferred method that finds as many matches is the best, though its surplus is larger" {
+  report = hubness.analyze(five(), preferring(:local_scaling, 0), matches_of([(4, 3)]))
+  expect choice(report) == (:local_scaling, :mutual_proximity)
+  expect report.best().lists.items() == [[1], [0], [0], [0], [3]]
+
+  shortlist = results_of([[(0, 3.5), (4, 4.0), (3, 6.0)]])[0]
+  ranked = report.best().adjustment.rerank_shortlist(shortlist)
+  expect ranked.map(neighbor => (neighbor.item, neighbor.distance))
+    == [(4, -1.0 / 16.0), (0, 7.0 / 16.0), (3, 17.0 / 16.0)]
+}
+
+fn choice_with_two_matches(preferred: Method?, margin: Int) -> (Method?, Method?) {
+  matches = matches_of([(4, 3), (3, 4)])
+  report = hubness.analyze(five(), preferring(preferred, margin), matches)
+  expect report.corrections.map(outcome => outcome.matches_found) == [1, 2, 2]
+  expect outcomes(report) == outcomes(hubness.analyze(five(), Options { list_size: 1 }, matches))
+  choice(report)
+}
+
+test choice_with_two_matches {
+  :local_scaling, 0               => (:mutual_proximity, none)
+  :local_scaling, 1               => (:local_scaling, :mutual_proximity)
+  :local_scaling, 1_000_000       => (:local_scaling, :mutual_proximity)
+  :local_scaling, Int.max_value() => (:local_scaling, :mutual_proximity)
+  :shared_reciprocal, 0           => (:shared_reciprocal, :mutual_proximity)
+  :mutual_proximity, 0            => (:mutual_proximity, none)
+  none, 5                         => (:mutual_proximity, none)
+}
+
+test "a preference works for a matrix too" {
+  distances = Distances.from_rows([
+    [0.0, 1.0, 2.0, 3.0, 4.0],
+    [1.0, 0.0, 9.0, 9.0, 9.0],
+    [2.0, 9.0, 0.0, 9.0, 9.0],
+    [3.0, 9.0, 9.0, 0.0, 5.0],
+    [4.0, 9.0, 9.0, 5.0, 0.0],
+  ])
+
+  report = hubness.analyze(distances, preferring(:local_scaling, 1), matches_of([(4, 3), (3, 4)]))
+  expect choice(report) == (:local_scaling, :mutual_proximity)
+}
+
+test "with no usual choice, a preference changes nothing" {
+  distances =
+    Distances.from_results(results_of([[(2, 4.0), (1, 1.0)], [(0, 2.0), (3, 3.0)], [(3, 5.0)], []]))
+  report = hubness.analyze(distances, Options {
+    list_size: 2,
+    preferred_method: :local_scaling,
+    margin: 1,
+  })
+
+  expect choice(report) == (none, none) and report.best() == report.original
+}
+
+test "no margin lets in a method that finds fewer matches than the original lists" {
+  options = preferring(:local_scaling, each(1, 1_000_000))
+  report = hubness.analyze(five(), options, matches_of([(4, 0), (3, 4)]))
+  expect outcomes(report).map(outcome => outcome.matches_found) == [1, 0, 1, 1]
+  expect choice(report) == (:mutual_proximity, none)
+}
+
+test "a method that doesn't reduce the imbalance isn't recommended, however near it is" {
+  options = preferring(:mutual_proximity, each(0, 1_000_000))
+  report = hubness.analyze(on_line([1.0, 3.0, 4.0, 6.0, 10.0]), options)
+  expect outcomes(report).map(outcome => outcome.imbalance.surplus) == [2, 2, 2, 1]
+  expect choice(report) == (:shared_reciprocal, none)
+}
+
+test "a preference changes only the choice, and only for a method that helps and is near enough" (
+  sample: Sample,
+  is_searched: Bool,
+  pairs: List<(u8, u8)>,
+) {
+  count = sample.item_count
+  distances = if is_searched {
+    Distances.from_results(sample.results())
+  } else {
+    sample.distances()
+  }
+
+  matches =
+    matches_of(pairs.map(((a, b)) => (Int(a) % count, Int(b) % count)).filter(((a, b)) => a != b))
+  options = Options { list_size: sample.size_for(distances) }
+  plain = hubness.analyze(distances, options, matches)
+  usual = plain.best()
+  expect plain.passed_over is none
+  for margin in 0..3 {
+    expect hubness.analyze(distances, Options { ..options, margin }, matches) == plain
+    for wanted in plain.corrections {
+      report = hubness.analyze(
+        distances,
+        Options { ..options, preferred_method: wanted.method, margin },
+        matches,
+      )
+      expect outcomes(report) == outcomes(plain)
+      expect report.matches_out_of_reach == plain.matches_out_of_reach
+
+      needed = max(usual.matches_found - margin, plain.original.matches_found)
+      is_taken = wanted.method != usual.method
+        and wanted.matches_found >= needed
+        and wanted.imbalance.surplus < plain.original.imbalance.surplus
+      expect choice(report)
+        == if is_taken { (wanted.method, usual.method) } else { (usual.method, none) }
+    }
+  }
 }
 
 test "a negative margin is refused, with or without a preferred method" {
