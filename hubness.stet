@@ -38,7 +38,10 @@ pub fn analyze(
   claim succeeds
     == (options.suits(distances) and every known in matches { known.suits(distances.item_count()) })
   claim if succeeds { comparison.recommends_soundly(result, matches) }
-  claim if succeeds { comparison.recommends_the_best(result, matches) }
+  claim if succeeds { comparison.usual_choice_is_the_best(result, matches) }
+  claim if succeeds { comparison.follows_preference(result, options, matches) }
+  claim if succeeds { comparison.gives_up_at_most(result, options.margin, matches) }
+  claim if succeeds and options.preferred_method is none { result.passed_over is none }
   claim if succeeds {
     result.matches_out_of_reach == comparison.out_of_reach_in(distances, matches)
   }

@@ -63,14 +63,51 @@ pub spec fn recommends_soundly(report: Report, matches: Set<Match>) -> Bool {
   }
 }
 
-// No other correction that helps finds more matches, or as many with a smaller surplus, or does
-// just as well and comes earlier.
-pub spec fn recommends_the_best(report: Report, matches: Set<Match>) -> Bool {
-  if report.recommended_at is some(chosen) {
-    every at, other in report.corrections {
-      if at != chosen and improves_on(report.original.lists, other.lists, matches) {
-        wins_over(report.corrections[chosen], other, chosen < at)
+// The usual choice is the correction that was passed over, or else the one that's recommended.
+spec fn Report.is_usual_choice(self, outcome: Outcome) -> Bool {
+  outcome.method == (@passed_over else @recommended()?.method)
+}
+
+// The usual choice helps. No other correction that helps finds more matches, or as many with a
+// smaller surplus, or does just as well and comes earlier.
+pub spec fn usual_choice_is_the_best(report: Report, matches: Set<Match>) -> Bool {
+  every usual_at, usual in report.corrections {
+    if report.is_usual_choice(usual) {
+      improves_on(report.original.lists, usual.lists, matches)
+        and every at, other in report.corrections {
+          if at != usual_at and improves_on(report.original.lists, other.lists, matches) {
+            wins_over(usual, other, usual_at < at)
+          }
+        }
+    }
+  }
+}
+
+// A method is passed over only for the preferred one, and just if that's another method that helps
+// and is within the margin.
+pub spec fn follows_preference(report: Report, options: Options, matches: Set<Match>) -> Bool {
+  (if report.passed_over is not none {
+    report.recommended() is some(chosen) and chosen.method == options.preferred_method
+  })
+    and every usual in report.corrections {
+      every preferred in report.corrections {
+        if report.is_usual_choice(usual) and preferred.method == options.preferred_method {
+          (report.passed_over is not none)
+            == (preferred.method != usual.method
+              and improves_on(report.original.lists, preferred.lists, matches)
+              and preferred.matches_found + options.margin >= usual.matches_found)
+        }
       }
+    }
+}
+
+// Whoever takes the best outcome has no fewer matches than they began with, and at most `margin`
+// fewer than any correction with a smaller surplus than the original would have given them.
+pub spec fn gives_up_at_most(report: Report, margin: Int, matches: Set<Match>) -> Bool {
+  found = found_in(report.best().lists, matches)
+  found >= found_in(report.original.lists, matches) and every other in report.corrections {
+    if surplus_of(other.lists) < surplus_of(report.original.lists) {
+      found_in(other.lists, matches) - found <= margin
     }
   }
 }
@@ -120,7 +157,9 @@ pub fn compare(distances: Distances, options: Options, matches: Set<Match>) -> R
   proved require options.suits(distances)
   proved require every known in matches { known.suits(distances.item_count()) }
 
-  claim recommends_soundly(result, matches) and recommends_the_best(result, matches)
+  claim recommends_soundly(result, matches) and usual_choice_is_the_best(result, matches)
+  claim follows_preference(result, options, matches)
+  claim gives_up_at_most(result, options.margin, matches)
   claim result.matches_out_of_reach == out_of_reach_in(distances, matches)
   claim identical(result.original.lists, find_lists(distances, distances, options.list_size))
   claim are_nearest(result.original.lists, distances, distances)
