@@ -84,6 +84,11 @@ pub fn analyze(
     }
   }
 
+  // So `preference_changes_only_the_choice` covers this report.
+  claim if succeeds {
+    identical(result, comparison.compare(distances, options, matches))
+  }
+
   options.check(distances)
   for known in matches {
     if not known.suits(distances.item_count()) { fail :bad_match(known.item, known.partner) }
@@ -113,6 +118,11 @@ pub fn correct(distances: Distances, method: Method, options: Options = Options 
   }
 
   claim if succeeds and method != :local_scaling { result.distances.are_from_zero_to_one() }
+
+  // So `ignores_preference` covers this correction.
+  claim if succeeds {
+    identical(result, correction.apply(method, distances, options))
+  }
 
   options.check(distances)
   correction.apply(method, distances, options)

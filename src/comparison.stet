@@ -168,6 +168,10 @@ pub fn compare(distances: Distances, options: Options, matches: Set<Match>) -> R
     answers(outcome, distances.item_count(), options, matches)
   }
 
+  claim every outcome in result.corrections {
+    identical(outcome.imbalance, Imbalance.of(outcome.lists))
+  }
+
   claim has_only_known_pairs(result.original.lists, distances)
   claim every outcome in result.corrections { has_only_known_pairs(outcome.lists, distances) }
   claim every at, method in Method.all {
@@ -196,6 +200,45 @@ pub fn compare(distances: Distances, options: Options, matches: Set<Match>) -> R
     matches.keys().count(known => distances.get(known.item, known.partner) is none)
   (recommended_at, passed_over) = recommend(original, corrections, options)
   Report { original, corrections, matches_out_of_reach, passed_over, recommended_at }
+}
+
+// Options that differ only in their preference give the same outcomes.
+pub proof fn preference_changes_only_the_choice(
+  distances: Distances,
+  a: Options,
+  b: Options,
+  matches: Set<Match>,
+) {
+  require a.suits(distances), b.suits(distances)
+  require a.list_size == b.list_size, a.neighborhood == b.neighborhood
+  require every known in matches { known.suits(distances.item_count()) }
+
+  claim if compare(distances, a, matches) returns one {
+    if compare(distances, b, matches) returns other {
+      identical(one.original, other.original)
+        and (every at, outcome in one.corrections { identical(outcome, other.corrections[at]) })
+        and one.matches_out_of_reach == other.matches_out_of_reach
+    }
+  }
+
+  if compare(distances, a, matches) returns one {
+    if compare(distances, b, matches) returns other {
+      prove every at, method in Method.all {
+        identical(one.corrections[at].lists, other.corrections[at].lists)
+          and identical(one.corrections[at].adjustment, other.corrections[at].adjustment)
+      } by {
+        correction.ignores_preference(method, distances, a, b)
+      }
+
+      prove every at, outcome in one.corrections {
+        identical(outcome.imbalance, other.corrections[at].imbalance)
+      }
+
+      prove every at, outcome in one.corrections {
+        outcome.matches_found == other.corrections[at].matches_found
+      }
+    }
+  }
 }
 
 fn assess(

@@ -35,6 +35,14 @@ pub fn apply(method: Method, original: Distances, options: Options) -> Correctio
   }
 }
 
+// A correction goes by the sizes alone, and ignores the preferred method and the margin.
+pub proof fn ignores_preference(method: Method, original: Distances, a: Options, b: Options) {
+  require a.suits(original), b.suits(original)
+  require a.list_size == b.list_size, a.neighborhood == b.neighborhood
+
+  claim identical(apply(method, original, a), apply(method, original, b))
+}
+
 // Returns the corrected distances, and what was learned in making them.
 fn fit(method: Method, original: Distances, neighborhood: Int) -> (Distances, Model) {
   proved require 1 <= neighborhood, original.has_partners_for(neighborhood)
