@@ -227,6 +227,7 @@ pub proof fn preference_changes_only_the_choice(
         identical(one.corrections[at].lists, other.corrections[at].lists)
           and identical(one.corrections[at].adjustment, other.corrections[at].adjustment)
       } by {
+        // Each outcome's lists and adjustment are those of one correction.
         correction.ignores_preference(method, distances, a, b)
       }
 
