@@ -87,6 +87,26 @@ Results may differ in length, or be empty. These are refused, naming the item th
 - A distance to another item that isn't finite.
 - Fewer partners than the list size, or than a neighborhood that you chose.
 
+## Preferring a method
+Local scaling can find nearly as many matches as mutual proximity, and its adjustment is far
+smaller to ship. Say which method you'd rather have, and how many known matches you'll give up for
+it. With the `distances` of either example above:
+
+```stet
+matches = Set.of([Match { item: 4, partner: 3 }, Match { item: 3, partner: 4 }])
+options = Options { list_size: 1, preferred_method: :local_scaling, margin: 1 }
+report = hubness.analyze(distances, options, matches)
+Console.print(report.best().method?.name else "no correction")  // local_scaling, which finds 1
+Console.print(report.passed_over?.name else "none")  // mutual_proximity, which finds 2
+```
+
+The *usual choice* is the correction that's recommended when you have no preference. Your method
+replaces it if it finds at most `margin` fewer known matches, even if its surplus is larger. With no
+known matches, every method is that near.
+
+**A preferred method still has to help.** If it doesn't reduce the imbalance, or finds fewer known
+matches than the original lists, the usual choice stands, whatever the margin.
+
 ## The calls
 Items are numbered from 0. A distance is any finite number for which smaller means nearer, so negate
 a similarity. A call that refuses its input fails with a `Problem`, which says what's wrong.
@@ -103,6 +123,7 @@ a similarity. A call that refuses its input fails with a `Problem`, which says w
 | `report.original`, `report.corrections` | Each `Outcome` has its `method`, `lists`, `imbalance`, `matches_found` and `adjustment`. |
 | `report.matches_out_of_reach` | The number of known matches whose pairs are unknown. With all the distances given, it's 0. |
 | `report.recommended()`, `report.best()` | The recommended outcome. If no correction helps, the first gives none and the second gives the original. |
+| `report.passed_over` | The method of the usual choice, if your preferred method replaced it, and otherwise none. |
 | `correct(distances, method, options)` | Applies one method, and returns the corrected `distances` of all the known pairs, the `lists` and the `adjustment`. |
 | `Imbalance.of(neighbor_lists(distances, 10))` | Only measures: `appearances`, `hubs`, `orphans`, `surplus`, `surplus_share` and `skewness`. |
 | `adjustment.rerank(query_distances)` | Ranks all the items for a query from outside the collection. |
@@ -113,6 +134,9 @@ a similarity. A call that refuses its input fails with a `Problem`, which says w
 a correction learns from. That's twice the list size by default, or the fewest partners that any
 item has, if that's less. Neither can be more than any item's number of partners. When all the
 distances are given, an item's partners are all the other items.
+
+It also has `preferred_method`, which is none by default, and `margin`, which is 0 and has no effect
+without one. `analyze` and `correct` refuse a negative margin. Otherwise `correct` ignores both.
 
 An item's fair share is to be in `list_size` lists. It's a hub if either of these is true:
 - It's in more than twice its fair share of the lists.
@@ -170,16 +194,23 @@ with lists of 100. Time grows with the neighborhood too: as many results take 50
 - No pair is made up. Every listed neighbor is a partner, with that pair's original distance, and a
   pair has a corrected distance just if it's known.
 - Those three calls refuse a list size or a neighborhood just if it's less than 1, or more than some
-  item's number of partners.
+  item's number of partners. `analyze` and `correct` refuse a margin just if it's negative.
 - A report has an outcome for every method, with the lists and the adjustment that `correct` gives.
   Each outcome's `matches_found` is the number of known matches in its lists, and
   `matches_out_of_reach` is the number whose pairs are unknown.
 - Corrected distances are finite, and the same in both directions. Those of mutual proximity and of
   shared reciprocal neighbors are from 0 to 1.
 - A correction is recommended only if its lists have a smaller surplus than the original lists and
-  hold no fewer of the known matches. If any correction does that, one is recommended: the one with
-  the most matches, then the smallest surplus, then the earliest in the table above. `best()` is
-  that one, or else the original.
+  hold no fewer of the known matches, even if it's preferred. If any correction does that, one is
+  recommended. The usual choice is the one of those with the most matches, then the smallest
+  surplus, then the earliest in the table above. `best()` is the recommended one, or else the
+  original.
+- The preferred method replaces the usual choice just if it's another of those, and finds at most
+  the margin fewer matches. `passed_over` then names the usual choice, and is otherwise none. So
+  `best()` never has more than the margin fewer matches than any correction that helps, and with no
+  preferred method the usual choice stands.
+- The preferred method and the margin change no outcome's lists, numbers or adjustment, and nothing
+  that `correct` returns.
 - Reranking accepts every valid query, and returns each of its candidates exactly once, with a
   finite distance, the nearest first. A tie goes to the original distance, and then to the lower
   item number. That holds for any adjustment, even one that was read from a damaged file.
@@ -222,7 +253,7 @@ size. It has no checksum.
 - That the original outcome's adjustment leaves a query's distances alone.
 - Which known matches are refused, the default neighborhood, `from_rows_averaged`, `surplus_share`
   and the skewness.
-- Which item a refusal names.
+- Which item or number a refusal names.
 - That a saved adjustment reads back as it was.
 - The time for 100,000 items' results, and the size of their saved adjustments. Memory is measured
   by hand.
