@@ -175,82 +175,97 @@ with lists of 100. Time grows with the neighborhood too: as many results take 50
 - **With squared distances, local scaling can rank another item above an exact copy.** For items at
   0, 1 and -10 on a line, a query at 0 gets the item at 1 first. So take square roots first.
 - **With search results, a correction can rank another item above an exact copy.** If an item found
-  just one of four copies, mutual proximity can put it first in that copy's list. So fetch more
-  results than an item has copies, or remove duplicates first.
+  just one of four copies, mutual proximity can put it first in that copy's list. The other methods
+  can outrank a query's copy even in a collection with no duplicates. So for every item, fetch more
+  results than it has copies, and more than the neighborhood.
+- **A short shortlist can be ranked differently from the full query.** Shared reciprocal neighbors
+  can then put another item above an exact copy. So make it longer than the neighborhood: 21 or more
+  with the default options.
 - **Rounding can settle a near tie in local scaling,** which has no tolerance for nearly equal
   distances. So a change of units, such as giving the same distances in tenths, can change its
   lists, and so the recommendation.
 
 ## What's proved
-- Appearance counts add up exactly to the total length of the lists. Each is the number of times
-  that its item is listed, and the hubs, the orphans and the surplus are those that the counts give.
-  So every item that meets either condition for a hub is named as one, and no other is. The hubs
-  come with the most popular first, and the orphans in order. That holds for `Imbalance.of`, and for
-  each outcome of a report and its own lists.
-- No item is its own neighbor, and no list names an item twice.
-- Each list from `neighbor_lists`, `correct` or `analyze`, including those of `report.best()`, has
-  the size that you asked for, is in order, and leaves out no partner that's nearer than one in it.
-  Equal corrected distances are ordered by the original ones.
-- No pair is made up. Every listed neighbor is a partner, with that pair's original distance, and a
-  pair has a corrected distance just if it's known.
-- Those three calls refuse a list size or a neighborhood just if it's less than 1, or more than some
-  item's number of partners. `analyze` and `correct` refuse a margin just if it's negative.
-- A report has an outcome for every method, with the lists and the adjustment that `correct` gives.
-  Each outcome's `matches_found` is the number of known matches in its lists, and
-  `matches_out_of_reach` is the number whose pairs are unknown.
-- Corrected distances are finite, and the same in both directions. Those of mutual proximity and of
-  shared reciprocal neighbors are from 0 to 1.
-- A correction is recommended only if its lists have a smaller surplus than the original lists and
-  hold no fewer of the known matches, even if it's preferred. If any correction does that, one is
-  recommended. The usual choice is the one of those with the most matches, then the smallest
-  surplus, then the earliest in the table above. `best()` is the recommended one, or else the
-  original.
-- The preferred method replaces the usual choice just if it's another of those, and finds at most
-  the margin fewer matches. `passed_over` then names the usual choice, and is otherwise none. So
-  `best()` never has more than the margin fewer matches than any correction that helps, and with no
-  preferred method the usual choice stands.
-- The preferred method and the margin change no outcome's lists, numbers or adjustment, and nothing
-  that `correct` returns.
-- Reranking accepts every valid query, and returns each of its candidates exactly once, with a
-  finite distance, the nearest first. A tie goes to the original distance, and then to the lower
-  item number. That holds for any adjustment, even one that was read from a damaged file.
-- In shared reciprocal neighbors, the radius that's worked out for a neighborhood reaches every
-  distance that's nearer than its last place, however slightly, and none that's farther. That the
-  adjustment keeps that radius, and judges queries by it, is only tested.
-- The parts of a fitted adjustment fit together, in the ways that NOTES.md lists for a saved one.
+**Reading distances**
 - `Distances.from_rows` accepts just the square, symmetric matrices that are finite off the
   diagonal, and keeps their distances.
 - `Distances.from_results` accepts just the results in which each item has, apart from itself, only
   items of the collection, once each, at finite distances. A pair is known just if one of its items
-  found the other. It has the distance that was given, or the mean of two. The arithmetic of that
-  mean is only tested.
-- Results that give every pair a matrix's distance make the very same `Distances` as that matrix, so
-  every call gives them the same answers.
+  found the other. It has the distance that was given, or the mean of two.
+- Results that give every pair a matrix's distance get the same answers as that matrix, from every
+  call.
 
-**Where the proofs stop.** They cover calls that return, and rely on the claims of Stet's own
-libraries. They take the corrected distances as they're computed, so they don't show that a formula
-is right, or that two distances which should be equal are. `Distances.by` is proved to keep what it
-measures only for the measures that this package and its demo give it.
+**Lists and counts,** from `neighbor_lists`, `correct` and `analyze`
+- A list size or a neighborhood is refused just if it's less than 1, or more than some item's number
+  of partners.
+- No item is its own neighbor, and no list names an item twice.
+- Each list has the size that you asked for, has the nearest first, and leaves out no partner that's
+  nearer than one in it. Equal corrected distances are ordered by the original ones.
+- No pair is made up. Every listed neighbor is a partner, with that pair's original distance, and a
+  pair has a corrected distance just if it's known.
+- Corrected distances are the same in both directions. Those of mutual proximity and of shared
+  reciprocal neighbors are from 0 to 1.
+- An item's appearance count is the number of lists that it's in, and the counts add up exactly to
+  the total length of the lists.
+- The hubs, the orphans and the surplus follow from those counts, by the rules above. The hubs come
+  with the most popular first, and the orphans in order of their numbers.
 
-**Checked at run time.** That the mean of two results is finite, and that fitting a correction
-produces no infinity, and parts whose sizes agree, is checked on every call. That a saved
-adjustment's parts fit together is checked each time that one is read, in time that grows with its
-size. It has no checksum.
+**The recommendation**
+- A report has an outcome for every method, with the lists and the adjustment that `correct` gives.
+  Its `matches_found` is the number of known matches in those lists. `matches_out_of_reach` is the
+  number whose pairs are unknown.
+- A correction *helps* if its lists have a smaller surplus than the original lists, and hold no
+  fewer of the known matches. Only one that helps is recommended, even if you prefer another. If
+  any helps, one is recommended. `best()` is that one, or else the original.
+- Of the corrections that help, the usual choice has the most matches. A tie goes to the smaller
+  surplus, and then to the earlier method in the table above.
+- The usual choice is recommended, unless you prefer another method that helps and finds at most
+  the margin fewer matches. Then yours is, and `passed_over` names the usual choice. Otherwise
+  `passed_over` is none. So a preference never lowers the number of matches by more than the margin.
+- `analyze` and `correct` refuse a margin just if it's negative. Apart from that, the preferred
+  method and the margin change no outcome's lists, numbers or adjustment, and nothing that `correct`
+  returns.
+
+**Queries**
+- `rerank` accepts just the queries with a finite distance to every item. `rerank_shortlist` accepts
+  just the shortlists that have items of the collection, once each, at finite distances.
+- Both return each candidate exactly once, with a finite distance, the nearest first. A tie goes to
+  the original distance, and then to the lower item number. That holds for any adjustment, even one
+  that was read from a damaged file.
+- Shared reciprocal neighbors works out how near a query must be to join an item's neighborhood.
+  That limit lets in any distance that's nearer than the neighborhood's last place, however
+  slightly, and none that's farther. That queries are then judged by it is only tested.
+
+**Where the proofs stop.**
+- They don't show that a correction's formula is right, or the mean of two results. They take those
+  numbers as they're computed. So where both items of each pair found the other, getting a matrix's
+  answers also rests on the tests of that mean.
+- They don't rule out a panic, or a call that never ends.
+- They rely on the claims of Stet's own libraries.
+
+**Checked at run time.**
+- That corrected distances are finite, and so is the mean of two results. A call would panic rather
+  than return one that isn't.
+- That an adjustment's parts fit together, in the ways that NOTES.md lists. When one is fitted, its
+  sizes are checked and the rest is proved. When a saved one is read, all of that is checked, in
+  time that grows with its size. It has no checksum, so other damage isn't noticed.
 
 **Only tested.**
 - The three formulas, for the collection and for queries, against plain versions and cases worked
-  by hand, and that each method uses its own.
+  by hand. That each method uses its own, with the neighborhood that you chose.
 - That the formulas treat an unknown pair as they would one that's farther than all the rest.
 - That rounding doesn't break a tie in a formula, against exact arithmetic. NOTES.md has the limit.
 - The order of a list's items when both their distances tie.
 - That no corrected distance depends on how the items are numbered.
 - That mutual proximity and shared reciprocal neighbors tell apart distances that differ however
   slightly, in the collection and for a query.
-- That nothing is ranked before an exact copy, when all the distances are given. In local scaling
-  that needs distances that obey the triangle inequality, which squared ones don't.
+- That nothing is ranked before an exact copy, when all the distances are given, both for the
+  collection and for the query. In local scaling that needs distances that obey the triangle
+  inequality, which squared ones don't.
 - That a shortlist gets the full query's distances, if it's longer than a neighborhood and all the
   items that it leaves out are farther.
 - That the original outcome's adjustment leaves a query's distances alone.
+- That `Distances.by` keeps the distances that your own function gives.
 - Which known matches are refused, the default neighborhood, `from_rows_averaged`, `surplus_share`
   and the skewness.
 - Which item or number a refusal names.
