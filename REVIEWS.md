@@ -45,3 +45,69 @@ Each follows the formulas and rules that were asked for.
 
 The open question in NOTES.md, on a preferred method that doesn't help, still needs an answer. The
 program does what NOTES.md says there.
+
+## 2027-01-09, a second review, at 7ed4b43
+**One bug, in speed.** No answer broke a rule. Three more questions for the owner follow it.
+
+### The bug
+**By shared reciprocal neighbors, reranking a shortlist gets slower as the collection grows,**
+however short the shortlist is.
+- **Input.** There are N items. Item i has 21 results: item (i + d) % N at distance d, for d from 1
+  to 21. Analyze them with the default options. Then call one correction's
+  `adjustment.rerank_shortlist` N times, with each item's results as the shortlist, in a program
+  from `stet build`.
+- **The right answer** is a few seconds, as with the other methods. Rule 13 in NOTES.md, and
+  README.md, say that with search results time grows with the number of results. No shortlist here
+  reaches more than a few dozen items, whatever N is.
+- **What it did.** It took over four minutes for 2,000,000 items:
+
+  | N | `analyze` | Local scaling | Mutual proximity | Shared reciprocal neighbors |
+  |-|-|-|-|-|
+  | 100,000 | 0.9 s | 0.1 s | 0.1 s | 1.2 s |
+  | 500,000 | 5 s | 0.5 s | 0.7 s | 34 s |
+  | 1,000,000 | 10 s | 0.6 s | 1.6 s | 101 s |
+  | 2,000,000 | 19 s | 2.0 s | 2.2 s | 259 s |
+
+  With 100 results each, 1,000,000 items' queries took 76 s, against 3 s and 6 s. One query of 21
+  takes 3 µs among 10,000 items and 150 µs among 3,000,000, so it's large batches that suffer.
+
+### What else was tried
+- 1,500 drawn collections, given again with zeros of either sign, shifted by nearly a billion, as
+  F32 tenths, and at both ends of F64's range. Lists and rankings changed only by local scaling's
+  rounding, and at the lowest finite F64 that NOTES.md names. Local scaling rounds even whole
+  numbers once they're multiplied by 2^1020 or 2^-1074, which no real distances are. Every
+  adjustment read back bit for bit.
+- Adjustments saved by six versions, from the first release to this one, as JSON and as bytes. Each
+  version read them all, and the four from 9d6cf67 on ranked alike. The version before search
+  results refuses their mutual proximity and reads the rest, as NOTES.md says.
+- 32 analyses in tasks at once, and analyses after others were stopped by a CPU limit. They gave the
+  answers that they give alone.
+- 300 collections through JavaScript and WebAssembly builds of a caller, which printed just what the
+  native build did. `stet release` passes.
+- README.md's times and memory, and 10,000,000 known matches (4 s). The figures were about right,
+  except that a matrix of 10,000 took 5 s here and not 2. It took as long before search results.
+
+### For the owner to decide
+Each follows the formulas that were asked for. The last review's three questions are still open.
+
+4. **Should README.md's warning on squared distances name cosine too?** Cosine distance is a squared
+   distance, and a negated cosine acts as one, but a reader who's told to "negate a similarity"
+   isn't warned, and can't take its square root. Take directions at 0, 20, 40 and 50 degrees, with
+   negated cosines and lists of 1. Local scaling is recommended, and a query at 40 gets item 3
+   first, at -0.0129, and its copy second, at -0.0113. Among 1,000 clustered unit vectors with the
+   default options, it was recommended, and outranked the copy for 42 of 300 queries. With the
+   square root of twice the cosine distance, it did that for none.
+5. **Is fetching more results than the neighborhood enough advice for a real index?** It can still
+   leave another item above an exact copy, in two ways.
+   - An approximate index misses some near items. Give those 1,000 vectors 100 results each, by the
+     square roots, and never miss a copy. With 5% of the others missed, shared reciprocal neighbors
+     outranked the copy for 8 of 300 queries. With 20% missed it did for 74, and local scaling,
+     which was recommended, for 13. Mutual proximity never did.
+   - An index counts the item itself as a result. Take items at 2, 18, 11, 23, 23, 11, 20 and 7,
+     with lists of 2, and so a neighborhood of 4. Each found its nearest five, itself included,
+     taking the lower number in a tie. By shared reciprocal neighbors, item 5's list is [7, 2], so
+     the item at 7 comes before its twin.
+6. **Should users be warned off a huge number for "unreachable"?** Infinity is refused, so that's
+   what they'll give. If one falls in a query's neighborhood, local scaling silently stops
+   correcting it. Take README.md's first matrix, with lists of 1 and a neighborhood of 3. The query
+   [3.5, X, X, X, 4] gets item 4 first when X is 9 or 1,000,000. When X is 3.4e38, it gets the hub.
