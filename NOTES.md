@@ -1,11 +1,7 @@
 # Notes
 
 ## Open questions about the spec
-- **May a preferred method be recommended when it doesn't help?** The request for a preference only
-  asks that it be within the margin of the usual choice. But a method can be that near, and still
-  leave the imbalance as it was or find fewer known matches than the original lists do. SPEC.md
-  forbids recommending that (rule 5), so there the usual choice stands and none is passed over,
-  whatever the margin. A user who wants the method anyway can take it from `report.corrections`.
+None.
 
 ## Rules that must always hold
 These hold for search results too. When all the distances are given, every other item is a partner.
@@ -16,7 +12,7 @@ These hold for search results too. When all the distances are given, every other
    one in it.
 4. The corrected distance from A to B is the corrected distance from B to A.
 5. A correction is recommended only if it reduces the imbalance without finding fewer of the known
-   matches. That goes for a preferred method too.
+   matches. That goes for a preferred method too, whatever the margin.
 6. Reranking a query only reorders its candidates. None is lost, repeated or made up. They come
    with the nearest first, and their distances are finite.
 7. A report tries every method, and each outcome's numbers are those of its own lists.
