@@ -128,6 +128,7 @@ a similarity. A call that refuses its input fails with a `Problem`, which says w
 | `Imbalance.of(neighbor_lists(distances, 10))` | Only measures: `appearances`, `hubs`, `orphans`, `surplus`, `surplus_share` and `skewness`. |
 | `adjustment.rerank(query_distances)` | Ranks all the items for a query from outside the collection. |
 | `adjustment.rerank_shortlist(candidates)` | Ranks just a query's nearest items, as a search index returns them. |
+| `adjustment.neighborhood()` | The neighborhood that it was fitted with, which says how long a shortlist has to be (see Limits). It's none for mutual proximity and the original outcome, which use none. |
 | `json.encode(adjustment)`, `bytes.encode(adjustment)` | Saves an adjustment, to read back as an `Adjustment`. |
 
 `Options` has `list_size`, which is 10 by default, and `neighborhood`, the number of neighbors that
@@ -232,6 +233,8 @@ with lists of 100. Time grows with the neighborhood too: as many results take 50
 - Both return each candidate exactly once, with a finite distance, the nearest first. A tie goes to
   the original distance, and then to the lower item number. That holds for any adjustment, even one
   that was read from a damaged file.
+- `adjustment.neighborhood()` is none just for mutual proximity and the original outcome. Otherwise,
+  if you chose a neighborhood, it's that one.
 - Shared reciprocal neighbors works out how near a query must be to join an item's neighborhood.
   That limit lets in any distance that's nearer than the neighborhood's last place, however
   slightly, and none that's farther. That queries are then judged by it is only tested.
@@ -269,6 +272,6 @@ with lists of 100. Time grows with the neighborhood too: as many results take 50
 - Which known matches are refused, the default neighborhood, `from_rows_averaged`, `surplus_share`
   and the skewness.
 - Which item or number a refusal names.
-- That a saved adjustment reads back as it was.
+- That a saved adjustment reads back as it was, with its neighborhood.
 - The time for 100,000 items' results, and the size of their saved adjustments. Memory is measured
   by hand.

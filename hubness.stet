@@ -47,6 +47,7 @@ pub fn analyze(
   }
 
   claim if succeeds and distances.is_complete() { result.matches_out_of_reach == 0 }
+  claim if succeeds { result.original.adjustment.neighborhood() is none }
   claim if succeeds {
     lists.are_nearest(result.original.lists, distances, distances)
   }
@@ -118,6 +119,15 @@ pub fn correct(distances: Distances, method: Method, options: Options = Options 
   }
 
   claim if succeeds and method != :local_scaling { result.distances.are_from_zero_to_one() }
+
+  // The adjustment tells the neighborhood that was chosen, if its method uses one.
+  claim if succeeds {
+    (result.adjustment.neighborhood() is none) == (method == :mutual_proximity)
+  }
+
+  claim if succeeds and method != :mutual_proximity and options.neighborhood is some(chosen) {
+    result.adjustment.neighborhood() == chosen
+  }
 
   // So `ignores_preference` covers this correction.
   claim if succeeds {

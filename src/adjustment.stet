@@ -34,6 +34,15 @@ pub fn Adjustment.item_count(self) -> Size {
   }
 }
 
+// The neighborhood that this was fitted with. Mutual proximity and the original outcome use none.
+pub fn Adjustment.neighborhood(self) -> Int? {
+  match @model {
+    :local_scaling(model) => model.neighborhood
+    :shared_reciprocal(model) => model.neighborhood
+    :uncorrected(_) | :mutual_proximity(_) | :partial_proximity(_) => none
+  }
+}
+
 // Ranks all the items for a query from outside the collection, the nearest first. `distances[item]`
 // is the query's distance to that item, measured as the collection's were.
 pub fn Adjustment.rerank(self, distances: [F64]) -> List<Neighbor> fails Problem {

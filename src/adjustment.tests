@@ -216,6 +216,14 @@ test "what the first release saved is still read" {
   expect bytes.try_decode<Adjustment>(saved) == fitted(:shared_reciprocal, distances, 2)
 }
 
+test "what the first release saved tells its neighborhood" {
+  expect Method.all.map(method => json.decode<Adjustment>(saved_as_json(method)).neighborhood())
+    == [2, none, 2]
+
+  saved = codec.from_hex(circles_saved_as_hex) else panic("not hex")
+  expect bytes.try_decode<Adjustment>(saved)?.neighborhood() == 2
+}
+
 test "circles are still written as the first release wrote them, so it can read them" {
   adjustment = fitted(:shared_reciprocal, on_line([0.0, 1.0, 3.0, 7.0]), 2)
   expect json.encode(adjustment) == saved_as_json(:shared_reciprocal)

@@ -164,6 +164,7 @@ pub fn compare(distances: Distances, options: Options, matches: Set<Match>) -> R
   claim identical(result.original.lists, find_lists(distances, distances, options.list_size))
   claim are_nearest(result.original.lists, distances, distances)
   claim answers(result.original, distances.item_count(), options, matches)
+  claim result.original.adjustment.neighborhood() is none
   claim every outcome in result.corrections {
     answers(outcome, distances.item_count(), options, matches)
   }

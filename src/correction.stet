@@ -25,6 +25,8 @@ pub fn apply(method: Method, original: Distances, options: Options) -> Correctio
     and are_nearest(result.lists, result.distances, original)
   claim has_only_known_pairs(result.lists, original)
   claim result.adjustment.item_count() == original.item_count()
+  claim result.adjustment.neighborhood()
+    == if method == :mutual_proximity { none } else { some(options.neighborhood_among(original)) }
   claim if method != :local_scaling { result.distances.are_from_zero_to_one() }
 
   (distances, model) = fit(method, original, options.neighborhood_among(original))

@@ -9,7 +9,7 @@ import json { Json }
 import ./distances { Distances }
 import ./lists { Lists, Neighbor, are_candidates, are_finite }
 
-pub type LocalScaling { neighborhood: Size, spacings: List<F64> }
+pub type LocalScaling { pub readonly neighborhood: Size, spacings: List<F64> }
   where 1 <= neighborhood < spacings.size
   claim every item_spacing in @spacings { item_spacing.is_finite() }
 

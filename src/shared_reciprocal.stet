@@ -17,7 +17,7 @@ import ./lists { Neighbor, are_candidates, has_no_repeats, list_of }
 import ./problem { Problem }
 
 pub type SharedReciprocal {
-  neighborhood: Size,
+  pub readonly neighborhood: Size,
 
   // For each item, the greatest distance that's within its neighborhood.
   radii: List<F64>,
@@ -83,7 +83,7 @@ pub fn SharedReciprocal.fit(original: Distances, neighborhood: Int) -> SharedRec
   require 1 <= neighborhood < original.item_count()
   proved require original.has_partners_for(neighborhood)
 
-  claim result.item_count() == original.item_count()
+  claim result.item_count() == original.item_count() and result.neighborhood == neighborhood
 
   // One more than a neighborhood holds shows whether there's a tie at its edge. If an item has no
   // more partners there's none, since its unknown pairs are farther.

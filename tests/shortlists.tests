@@ -1,0 +1,51 @@
+// How long a shortlist has to be, and how long it takes, as a user sees them.
+
+import bytes
+import hubness { Adjustment, Distances, Options, Report }
+import json
+import ../src/samples { Sample, five_results, on_line, results_of }
+
+// The original outcome's neighborhood is first, and then each method's. Saving mustn't change them.
+fn expect_neighborhoods(report: Report, expected: [Int?]) {
+  for at, outcome in [report.original] + report.corrections {
+    adjustment = outcome.adjustment
+    from_json = json.decode<Adjustment>(json.encode(adjustment))
+    from_bytes = bytes.try_decode<Adjustment>(bytes.encode(adjustment)) else panic("unreadable")
+    for asked in [adjustment, from_json, from_bytes] { expect asked.neighborhood() == expected[at] }
+  }
+}
+
+test "an adjustment tells the neighborhood that it was fitted with, if it uses one" {
+  distances = on_line([3.0, 10.0, 11.0, 19.0])
+  by_default = hubness.analyze(distances, Options { list_size: 1 })
+  expect_neighborhoods(by_default, [none, 2, none, 2])
+
+  chosen = hubness.analyze(distances, Options { list_size: 1, neighborhood: 3 })
+  expect_neighborhoods(chosen, [none, 3, none, 3])
+}
+
+test "a default neighborhood is told as it was cut down to fit the search results" {
+  report = hubness.analyze(Distances.from_results(five_results()), Options { list_size: 2 })
+  expect_neighborhoods(report, [none, 2, none, 2])
+}
+
+test "fitting again with the neighborhood that's told gives the same adjustment" (sample: Sample) {
+  distances = Distances.from_results(sample.results())
+  options = Options { list_size: sample.size_for(distances) }
+  for outcome in hubness.analyze(distances, options).corrections {
+    method = outcome.method else panic("a correction has a method")
+    told = Options { list_size: 1, neighborhood: outcome.adjustment.neighborhood() }
+    expect hubness.correct(distances, method, told).adjustment == outcome.adjustment
+  }
+}
+
+test "a shortlist that's no longer than the neighborhood is accepted, but can put a copy second" {
+  distances = on_line([3.0, 10.0, 11.0, 19.0])
+  adjustment = hubness.correct(distances, :shared_reciprocal, Options { list_size: 1 }).adjustment
+  shortlist = results_of([[(1, 0.0), (2, 1.0), (0, 7.0)]])[0]
+  expect adjustment.rerank_shortlist(shortlist).map(neighbor => (neighbor.item, neighbor.distance))
+    == [(1, 0.0), (2, 0.25), (0, 0.25)]
+  expect adjustment.rerank_shortlist(shortlist[..2])
+      .map(neighbor => (neighbor.item, neighbor.distance))
+    == [(2, 0.0), (1, 0.25)]
+}
