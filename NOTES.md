@@ -31,6 +31,8 @@ These hold for search results too. When all the distances are given, every other
 15. A preference changes only the choice. Every outcome's lists, numbers and adjustment are what
     they'd be without it.
 16. With no preferred method, the usual choice is recommended, whatever the margin.
+17. By every method, the time to rerank a shortlist doesn't grow with the number of items in the
+    collection.
 
 ## Other rules
 - Equal corrected distances are ordered by the original ones. If those tie too, a list takes the

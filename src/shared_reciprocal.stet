@@ -10,6 +10,7 @@
 // related to nothing, and so equally far from everything.
 
 import bytes { Bytes }
+import cost
 import json { Json }
 import parallel
 import ./distances { Distances }
@@ -208,6 +209,7 @@ pub fn SharedReciprocal.correct_query(self, candidates: [Neighbor]) -> List<F64>
   proved require are_candidates(candidates, @item_count())
 
   claim result.size == candidates.size and every distance in result { 0.0 <= distance <= 1.0 }
+  claim cost.steps() <= 100 * candidates.size * (@neighborhood + 2)
 
   reciprocal = neighborhood_in(candidates, @neighborhood + 1)
     .filter(candidate => candidate.original_distance <= @radii[candidate.item])
@@ -236,6 +238,7 @@ fn SharedReciprocal.overlaps_with(self, members: [Int]) -> List<u32> {
   }
 
   claim every item, overlap in result { overlap <= members.size and overlap <= @circles[item].size }
+  claim cost.steps() <= @circles.size + members.size * (@neighborhood + 2) + 1
 
   var overlaps = List.filled(@circles.size, u32(0))
   for done, member in members {
