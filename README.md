@@ -165,6 +165,9 @@ items with 100 results each, `analyze` takes about 5 seconds and 1.3 GB, or 17 s
 with lists of 100. Time grows with the neighborhood too: as many results take 50 seconds with one of
 1,000.
 
+The time to rerank a shortlist goes by its length and the neighborhood, and not by the number of
+items. With the default options, one of 21 takes a few microseconds by any method.
+
 ## Limits
 - **A recommendation can lose true matches,** above all when none are known, since the imbalance
   alone then decides. Known matches count as a total, so one can be lost if another is gained. A
@@ -233,6 +236,9 @@ with lists of 100. Time grows with the neighborhood too: as many results take 50
 - Both return each candidate exactly once, with a finite distance, the nearest first. A tie goes to
   the original distance, and then to the lower item number. That holds for any adjustment, even one
   that was read from a damaged file.
+- By every method, the steps that `rerank_shortlist` takes have a limit that depends only on the
+  shortlist's length and the neighborhood. A hash lookup counts as one step, and the limit has room
+  for mutual proximity's binary search of an item's distances, however many it has.
 - `adjustment.neighborhood()` is none just for mutual proximity and the original outcome. Otherwise,
   if you chose a neighborhood, it's that one.
 - Shared reciprocal neighbors works out how near a query must be to join an item's neighborhood.
@@ -273,5 +279,6 @@ with lists of 100. Time grows with the neighborhood too: as many results take 50
   and the skewness.
 - Which item or number a refusal names.
 - That a saved adjustment reads back as it was, with its neighborhood.
-- The time for 100,000 items' results, and the size of their saved adjustments. Memory is measured
-  by hand.
+- The time for 100,000 items' results, and the size of their saved adjustments. That shortlists take
+  about as long among 500,000 items as among 10,000. Memory, and the time for a full query, are
+  measured by hand.

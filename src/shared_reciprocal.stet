@@ -215,17 +215,49 @@ pub fn SharedReciprocal.correct_query(self, candidates: [Neighbor]) -> List<F64>
     .filter(candidate => candidate.original_distance <= @radii[candidate.item])
     .map(candidate => candidate.item)
 
-  overlaps = @overlaps_with(reciprocal)
+  overlaps = @overlaps_of(candidates, reciprocal)
   joined = Set.of(reciprocal)
-  candidates.map(candidate => {
+  List.filled_by(candidates.size, at => {
     // The query is always in its own circle, and in those of its reciprocal neighbors.
-    gained = Int(joined.has(candidate.item))
-    jaccard(
-      Int(overlaps[candidate.item]) + gained,
-      reciprocal.size + 1,
-      @circles[candidate.item].size + gained,
-    )
+    item = candidates[at].item
+    gained = Int(joined.has(item))
+    jaccard(overlaps[at] + gained, reciprocal.size + 1, @circles[item].size + gained)
   })
+}
+
+// Clearing about this many entries of a table takes as long as one lookup in a Map.
+const entries_per_lookup = 32
+
+// For each candidate, how many of `members` are in its circle.
+fn SharedReciprocal.overlaps_of(self, candidates: [Neighbor], members: [Int]) -> List<Int> {
+  proved require are_candidates(candidates, @item_count())
+  proved require has_each_once(members), every member in members { 0 <= member < @circles.size }
+
+  claim result.size == candidates.size
+  claim every at, overlap in result {
+    circle = @circles[candidates[at].item]
+    overlap == members.count(member => is_in(member, circle)) and overlap <= circle.size
+  }
+
+  claim cost.steps() <= 50 * (members.size * @neighborhood + candidates.size)
+
+  prove every circle in @circles {
+    members.count(member => is_in(member, circle)) <= circle.size
+  } by {
+    overlap_fits(members, circle)
+  }
+
+  // Counting in a table is several times as fast as in a Map, but a table has an entry for every
+  // item. So it's only used if the lookups that it saves pay for those, as a full query's always
+  // do.
+  lookups = members.size * @neighborhood + candidates.size
+  if @circles.size / entries_per_lookup <= lookups {
+    overlaps = @overlaps_with(members)
+    candidates.map(candidate => Int(overlaps[candidate.item]))
+  } else {
+    overlaps = @nonzero_overlaps_with(members)
+    candidates.map(candidate => overlaps.get(candidate.item) else 0)
+  }
 }
 
 // For each item, how many of `members` are in its circle.
@@ -260,6 +292,36 @@ fn SharedReciprocal.overlaps_with(self, members: [Int]) -> List<u32> {
     members.count(member => is_in(member, circle)) <= circle.size
   } by {
     overlap_fits(members, circle)
+  }
+
+  overlaps
+}
+
+// The same, for just the items whose circles have any of `members`.
+fn SharedReciprocal.nonzero_overlaps_with(self, members: [Int]) -> Map<Int, Int> {
+  proved require every member in members { 0 <= member < @circles.size }
+
+  claim every item, circle in @circles {
+    (result.get(item) else 0) == members.count(member => is_in(member, circle))
+  }
+
+  claim cost.steps() <= 10 * members.size * @neighborhood
+
+  var overlaps = Map<Int, Int>()
+  for done, member in members {
+    invariant every item, circle in @circles {
+      (overlaps.get(item) else 0) == members[..done].count(earlier => is_in(earlier, circle))
+    }
+
+    spec before = overlaps
+    for at, item in @circles[member] {
+      invariant every other in 0..@circles.size {
+        (overlaps.get(other) else 0)
+          == (before.get(other) else 0) + Int(is_in(other, @circles[member][..at]))
+      }
+
+      overlaps.increment(item)
+    }
   }
 
   overlaps

@@ -84,6 +84,28 @@ test "a query's distances agree with putting it in the sets" (sample: Sample, si
   }
 }
 
+// A sample is so small that its overlaps are counted in a table. With the loners, they're in a Map.
+test "items that a shortlist doesn't reach change none of its distances, however many there are" (
+  sample: Sample,
+  query_levels: List<u8>,
+) {
+  model = SharedReciprocal.fit(sample.distances(), sample.list_size())
+  loner_count = entries_per_lookup * sample.item_count * (sample.item_count + 1)
+  with_loners = SharedReciprocal {
+    neighborhood: model.neighborhood,
+    radii: model.radii + List.filled(loner_count, 0.0),
+    circles: model.circles + List.filled_by(loner_count, at => [sample.item_count + at]),
+  }
+
+  given = query_levels.first_items(sample.item_count)
+    .map(level => F64(Int(level) % sample.level_count - 2))
+  if given.is_empty() { return }
+  candidates = List
+    .filled_by(given.size, item => Neighbor { item, distance: 0.0, original_distance: given[item] })
+    .sorted_by(candidate => candidate.original_distance)
+  expect with_loners.correct_query(candidates) == model.correct_query(candidates)
+}
+
 // A reader that searches a circle for each of its members runs out of the steps that a test gets.
 test "large circles are read back without delay" {
   members = json.encode(List.filled_by(2000, item => item))
