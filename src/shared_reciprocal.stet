@@ -218,9 +218,10 @@ pub fn SharedReciprocal.correct_query(self, candidates: [Neighbor]) -> List<F64>
   overlaps = @overlaps_of(candidates, reciprocal)
   joined = Set.of(reciprocal)
   List.filled_by(candidates.size, at => {
-    // The query is always in its own circle, and in those of its reciprocal neighbors.
+    // The query is always in its own circle, and in those of its reciprocal neighbors. Each of them
+    // overlaps with it, so most of a full query's items needn't be looked up.
     item = candidates[at].item
-    gained = Int(joined.has(item))
+    gained = Int(overlaps[at] > 0 and joined.has(item))
     jaccard(overlaps[at] + gained, reciprocal.size + 1, @circles[item].size + gained)
   })
 }
