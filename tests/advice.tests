@@ -1,6 +1,9 @@
 // Does as README.md advises, and expects what it promises. Where it gives a limit, shows that too.
 
-import hubness { Distances, Neighbor, Options }
+import hubness { Distances, Method, Neighbor, Options }
+import math
+import random
+import ../src/samples { Sample }
 
 fn items_of(ranked: [Neighbor]) -> List<Int> { ranked.map(neighbor => neighbor.item) }
 
@@ -17,4 +20,24 @@ fn rank_directions(measure: fn(F64) -> F64) -> List<Int> {
 
 test "by the recipe for cosines, a query's copy comes first among four directions" {
   expect rank_directions(distance_for) == [2, 3, 1, 0]
+}
+
+fn dot(a: [F64], b: [F64]) -> F64 { math.sum_of_pairs(a, b, (x, y) => x * y) }
+
+// Rounding often puts a vector's cosine with itself just above 1, or just below.
+fn cosine_of(a: [F64], b: [F64]) -> F64 { dot(a, b) / (dot(a, a).sqrt() * dot(b, b).sqrt()) }
+
+test "by the recipe for cosines, a query's copy comes first among any vectors" (sample: Sample) {
+  var rng = random.new(sample.seed)
+  feature_count = 2 + sample.level_count % 8
+  vectors = List.filled_by(sample.item_count, _ => List.filled_by(feature_count, _ => rng.normal()))
+  distances = Distances.by(vectors.size, (a, b) => distance_for(cosine_of(vectors[a], vectors[b])))
+  options = Options { list_size: 1, neighborhood: sample.list_size() }
+  for method in Method.all {
+    adjustment = hubness.correct(distances, method, options).adjustment
+    for item, vector in vectors {
+      query = vectors.map(other => distance_for(cosine_of(vector, other)))
+      expect adjustment.rerank(query)[0].item == item
+    }
+  }
 }
