@@ -108,8 +108,19 @@ known matches, every method is that near.
 matches than the original lists, the usual choice stands, whatever the margin.
 
 ## The calls
-Items are numbered from 0. A distance is any finite number for which smaller means nearer, so negate
-a similarity. A call that refuses its input fails with a `Problem`, which says what's wrong.
+Items are numbered from 0. A distance is any finite number for which smaller means nearer. But local
+scaling can rank another item above an exact copy unless the distances obey the triangle inequality,
+and a negated similarity needn't.
+
+**For a cosine, pass the square root of 2 minus twice the cosine,** for the collection and for
+queries. A negated cosine, or one minus the cosine, acts as a squared distance, and has that fault.
+
+```stet
+// Rounding can put a cosine just above 1, and the square root of a negative number is refused.
+fn distance_for(cosine: F64) -> F64 { max(2.0 - 2.0 * cosine, 0.0).sqrt() }
+```
+
+A call that refuses its input fails with a `Problem`, which says what's wrong.
 
 | Call | What it does |
 |-|-|
@@ -176,8 +187,11 @@ items. With the default options, one of 21 takes a few microseconds by any metho
   whole group in their lists take its first few. If 30 blank items, near to everything, come after
   1,000 others, only 10 of them are named as hubs. With the items shuffled, all 30 are. So shuffle
   the items, or remove duplicates first.
-- **With squared distances, local scaling can rank another item above an exact copy.** For items at
-  0, 1 and -10 on a line, a query at 0 gets the item at 1 first. So take square roots first.
+- **With squared distances or cosines, local scaling can rank another item above an exact copy.**
+  For items at 0, 1 and -10 on a line, with distances squared, a query at 0 gets the item at 1
+  first. So take square roots first. For directions at 0, 20, 40 and 50 degrees, with lists of 1 and
+  cosines negated or taken from 1, a query at 40 gets the one at 50 first. So use `distance_for`,
+  above.
 - **With search results, a correction can rank another item above an exact copy.** If an item found
   just one of four copies, mutual proximity can put it first in that copy's list. The other methods
   can outrank a query's copy even in a collection with no duplicates. So for every item, fetch more
@@ -270,7 +284,7 @@ items. With the default options, one of 21 takes a few microseconds by any metho
   slightly, in the collection and for a query.
 - That nothing is ranked before an exact copy, when all the distances are given, both for the
   collection and for the query. In local scaling that needs distances that obey the triangle
-  inequality, which squared ones don't.
+  inequality, which squared ones and negated cosines don't. Those from `distance_for` do.
 - That a shortlist gets the full query's distances, if it's longer than a neighborhood and all the
   items that it leaves out are farther.
 - That the original outcome's adjustment leaves a query's distances alone.

@@ -8,7 +8,7 @@ import ../src/samples { Sample }
 fn items_of(ranked: [Neighbor]) -> List<Int> { ranked.map(neighbor => neighbor.item) }
 
 // What README.md says to pass for a cosine.
-fn distance_for(cosine: F64) -> F64 { -cosine }
+fn distance_for(cosine: F64) -> F64 { max(2.0 - 2.0 * cosine, 0.0).sqrt() }
 
 // How local scaling ranks directions at 0, 20, 40 and 50 degrees, for a query at 40.
 fn rank_directions(measure: fn(F64) -> F64) -> List<Int> {
@@ -20,6 +20,19 @@ fn rank_directions(measure: fn(F64) -> F64) -> List<Int> {
 
 test "by the recipe for cosines, a query's copy comes first among four directions" {
   expect rank_directions(distance_for) == [2, 3, 1, 0]
+}
+
+test "a negated cosine, or one minus it, lets local scaling put another item above a copy" {
+  expect rank_directions(cosine => -cosine) == [3, 2, 1, 0]
+  expect rank_directions(cosine => 1.0 - cosine) == [3, 2, 1, 0]
+}
+
+test "the recipe gives 0 for a cosine that's rounded above 1" {
+  expect distance_for(1.0000000000000002) == 0.0
+}
+
+test "the recipe doesn't make a zero vector, which has no cosine, a copy of everything" {
+  expect Distances.by(2, (_, _) => distance_for(cosine_of([0.0], [1.0]))) fails :not_finite(0, 1)
 }
 
 fn dot(a: [F64], b: [F64]) -> F64 { math.sum_of_pairs(a, b, (x, y) => x * y) }
