@@ -1,9 +1,9 @@
 // Does as README.md advises, and expects what it promises. Where it gives a limit, shows that too.
 
-import hubness { Distances, Method, Neighbor, Options }
+import hubness { Candidate, Distances, Method, Neighbor, Options }
 import math
 import random
-import ../src/samples { Sample }
+import ../src/samples { Sample, on_line }
 
 fn items_of(ranked: [Neighbor]) -> List<Int> { ranked.map(neighbor => neighbor.item) }
 
@@ -53,4 +53,34 @@ test "by the recipe for cosines, a query's copy comes first among any vectors" (
       expect adjustment.rerank(query)[0].item == item
     }
   }
+}
+
+// What an exact index returns: the `count` smallest of `distances`. Ties go by `order`.
+fn search(distances: [F64], count: Int, order: [Int]) -> List<Candidate> {
+  found = order.map(item => Candidate { item, distance: distances[item] })
+  copy found.sorted_by(given => given.distance).first_items(count)
+}
+
+fn all_items(distances: Distances) -> List<Int> {
+  List.filled_by(distances.item_count(), item => item)
+}
+
+// The distances of a query that's an exact copy of `item`.
+fn copy_of(item: Int, distances: Distances) -> List<F64> {
+  all_items(distances).map(other => distances.between(item, other))
+}
+
+// How many results README.md says to ask for, from an index that counts the item itself.
+fn results_to_fetch(neighborhood: Int, copy_count: Int) -> Int { max(neighborhood, copy_count) + 1 }
+
+// Items 2 and 5 are twins, and the neighborhood is 4.
+fn list_of_twin(result_count: Int) -> List<Int> {
+  all = on_line([2.0, 18.0, 11.0, 23.0, 23.0, 11.0, 20.0, 7.0])
+  results = all_items(all).map(item => search(copy_of(item, all), result_count, all_items(all)))
+  distances = Distances.from_results(results)
+  hubness.correct(distances, :shared_reciprocal, Options { list_size: 2 }).lists.items()[5]
+}
+
+test "with the results that are advised, an item lists its twin first" {
+  expect list_of_twin(results_to_fetch(4, 1)) == [2, 7]
 }
