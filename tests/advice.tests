@@ -1,6 +1,6 @@
 // Does as README.md advises, and expects what it promises. Where it gives a limit, shows that too.
 
-import hubness { Candidate, Distances, Method, Neighbor, Options }
+import hubness { Adjustment, Candidate, Distances, Method, Neighbor, Options }
 import math
 import random
 import ../src/samples { Sample, on_line }
@@ -83,4 +83,40 @@ fn list_of_twin(result_count: Int) -> List<Int> {
 
 test "with the results that are advised, an item lists its twin first" {
   expect list_of_twin(results_to_fetch(4, 1)) == [2, 7]
+}
+
+// How long README.md says that a shortlist has to be.
+fn shortlist_size(adjustment: Adjustment) -> Int { (adjustment.neighborhood() else 0) + 1 }
+
+// A grid has many copies and ties, and the index settles each search's ties in a new way.
+test "with the results and shortlists that are advised, nothing comes before a copy" (
+  sample: Sample,
+) {
+  all = sample.on_grid()
+  var rng = random.new(sample.seed), order = all_items(all)
+  copy_counts = order.map(item => copy_of(item, all).count(distance => distance == 0.0) - 1)
+  for neighborhood in 1..sample.item_count {
+    results = List.filled_by(sample.item_count, item => {
+      rng.shuffle(edit order)
+      search(copy_of(item, all), results_to_fetch(neighborhood, copy_counts[item]), order)
+    })
+
+    options = Options { list_size: neighborhood, neighborhood }
+    for method in Method.all {
+      corrected = hubness.correct(Distances.from_results(results), method, options)
+      for item, list in corrected.lists.neighbors {
+        expect_copies_first(list, copy_counts[item])
+
+        rng.shuffle(edit order)
+        query = copy_of(item, all)
+        shortlist = search(query, shortlist_size(corrected.adjustment), order)
+        expect_copies_first(corrected.adjustment.rerank(query), copy_counts[item] + 1)
+        expect_copies_first(corrected.adjustment.rerank_shortlist(shortlist), copy_counts[item] + 1)
+      }
+    }
+  }
+}
+
+fn expect_copies_first(ranked: [Neighbor], copy_count: Int) {
+  expect ranked.first_items(copy_count).all(neighbor => neighbor.original_distance == 0.0)
 }
