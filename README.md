@@ -195,10 +195,18 @@ items. With the default options, one of 21 takes a few microseconds by any metho
 - **With search results, a correction can rank another item above an exact copy.** If an item found
   just one of four copies, mutual proximity can put it first in that copy's list. The other methods
   can outrank a query's copy even in a collection with no duplicates. So for every item, fetch more
-  results than it has copies, and more than the neighborhood.
+  results than the neighborhood, and more than any item in the collection has copies. **The item
+  itself doesn't count,** so ask for one more if your index returns it. With the default options and
+  few copies, that's at least 21 other items, or 22 results with the item itself.
 - **A short shortlist can be ranked differently from the full query.** Shared reciprocal neighbors
-  can then put another item above an exact copy. So make it longer than the neighborhood: 21 or more
-  with the default options.
+  can then put another item above an exact copy. So make it longer than `adjustment.neighborhood()`:
+  by one if every item that it leaves out is farther, and by two if one could tie with its last.
+  With the default options that's 21, or 22 to allow for ties. If the neighborhood is none, a
+  copy comes first at any length.
+- **If your index misses near items, no number of results is sure to be enough.** The advice on
+  results and shortlists is for an index that returns the true nearest items. An approximate one can
+  leave another item above an exact copy, even when it finds the copy. To be sure of a copy, look
+  for an `original_distance` of 0 yourself.
 - **Rounding can settle a near tie in local scaling,** which has no tolerance for nearly equal
   distances. So a change of units, such as giving the same distances in tenths, can change its
   lists, and so the recommendation.
@@ -285,6 +293,7 @@ items. With the default options, one of 21 takes a few microseconds by any metho
 - That nothing is ranked before an exact copy, when all the distances are given, both for the
   collection and for the query. In local scaling that needs distances that obey the triangle
   inequality, which squared ones and negated cosines don't. Those from `distance_for` do.
+- That the same holds for an exact index's results and shortlists, if they're as long as Limits says.
 - That a shortlist gets the full query's distances, if it's longer than a neighborhood and all the
   items that it leaves out are farther.
 - That the original outcome's adjustment leaves a query's distances alone.

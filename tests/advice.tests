@@ -71,7 +71,10 @@ fn copy_of(item: Int, distances: Distances) -> List<F64> {
 }
 
 // How many results README.md says to ask for, from an index that counts the item itself.
-fn results_to_fetch(neighborhood: Int, copy_count: Int) -> Int { max(neighborhood, copy_count) + 1 }
+// `most_copies` is the most that any item has.
+fn results_to_fetch(neighborhood: Int, most_copies: Int) -> Int {
+  max(neighborhood, most_copies) + 2
+}
 
 // Items 2 and 5 are twins, and the neighborhood is 4.
 fn list_of_twin(result_count: Int) -> List<Int> {
@@ -85,8 +88,47 @@ test "with the results that are advised, an item lists its twin first" {
   expect list_of_twin(results_to_fetch(4, 1)) == [2, 7]
 }
 
+test "five results aren't enough for a neighborhood of 4, if the item itself is one" {
+  expect list_of_twin(6) == [2, 7] and list_of_twin(5) == [7, 2]
+}
+
+test "an item with no copies of its own needs enough results for another's" {
+  // Items 0 to 9 are copies. Item 11 is at 2 from them, and finds just three unless it gets more.
+  all = on_line(List.filled(10, 0.0) + [-1.0, 2.0] + List.filled_by(8, at => 100.0 + F64(at)))
+  (copies_allowed_for, first) = each((0, 11), (9, 1))
+  distances = Distances.from_results(all_items(all).map(item => {
+    count = results_to_fetch(2, if item == 11 { copies_allowed_for } else { 9 })
+    search(copy_of(item, all), count, all_items(all))
+  }))
+
+  lists = hubness.correct(distances, :mutual_proximity, Options { list_size: 1 }).lists
+  expect lists.items()[0] == [first]
+}
+
+test "an index that misses one near pair can put a copy second, though it returns all the rest" {
+  // Items 0 and 2 miss each other, but the query finds them both.
+  all = on_line([0.0, 1.0, 2.0, 10.0, 11.0, 12.0])
+  missed = [(0, 2), (2, 0)]
+  distances = Distances.from_results(all_items(all).map(item => {
+    search(copy_of(item, all), 6, all_items(all))
+      .filter(given => not missed.has((item, given.item)))
+  }))
+
+  adjustment = hubness.correct(distances, :shared_reciprocal, Options { list_size: 1 }).adjustment
+  expect items_of(adjustment.rerank(copy_of(0, all)))[..2] == [1, 0]
+}
+
 // How long README.md says that a shortlist has to be.
-fn shortlist_size(adjustment: Adjustment) -> Int { (adjustment.neighborhood() else 0) + 1 }
+fn shortlist_size(adjustment: Adjustment) -> Int { (adjustment.neighborhood() else 0) + 2 }
+
+test "a shortlist that's just one longer than the neighborhood can put a copy second, in a tie" {
+  // Items 2 and 3 tie for the query's third place.
+  all = on_line([0.0, 1.0, 2.0, -2.0])
+  adjustment = hubness.correct(all, :shared_reciprocal, Options { list_size: 1 }).adjustment
+  expect adjustment.neighborhood() == 2
+  (size, first) = each((3, 1), (shortlist_size(adjustment), 0))
+  expect adjustment.rerank_shortlist(search(copy_of(0, all), size, all_items(all)))[0].item == first
+}
 
 // A grid has many copies and ties, and the index settles each search's ties in a new way.
 test "with the results and shortlists that are advised, nothing comes before a copy" (
@@ -95,10 +137,13 @@ test "with the results and shortlists that are advised, nothing comes before a c
   all = sample.on_grid()
   var rng = random.new(sample.seed), order = all_items(all)
   copy_counts = order.map(item => copy_of(item, all).count(distance => distance == 0.0) - 1)
+  most_copies = copy_counts.max() else panic("a sample has items")
+  most_extra = Int(sample.size_choice) % 3  // Fetching more for some items does no harm.
   for neighborhood in 1..sample.item_count {
     results = List.filled_by(sample.item_count, item => {
       rng.shuffle(edit order)
-      search(copy_of(item, all), results_to_fetch(neighborhood, copy_counts[item]), order)
+      count = results_to_fetch(neighborhood, most_copies) + rng.below(most_extra + 1)
+      search(copy_of(item, all), count, order)
     })
 
     options = Options { list_size: neighborhood, neighborhood }
