@@ -165,3 +165,27 @@ test "with the results and shortlists that are advised, nothing comes before a c
 fn expect_copies_first(ranked: [Neighbor], copy_count: Int) {
   expect ranked.first_items(copy_count).all(neighbor => neighbor.original_distance == 0.0)
 }
+
+// README.md gives no way to say that a query can't reach an item, and infinity is refused.
+fn rank_reachable(adjustment: Adjustment, query: [F64?]) -> List<Neighbor> {
+  adjustment.rerank(query.map(distance => distance else 3.4e38))
+}
+
+// Local scaling for README.md's first matrix, in which item 0 is the hub.
+fn scaling_with_a_hub() -> Adjustment {
+  distances = Distances.from_rows([
+    [0.0, 1.0, 2.0, 3.0, 4.0],
+    [1.0, 0.0, 9.0, 9.0, 9.0],
+    [2.0, 9.0, 0.0, 9.0, 9.0],
+    [3.0, 9.0, 9.0, 0.0, 5.0],
+    [4.0, 9.0, 9.0, 5.0, 0.0],
+  ])
+
+  hubness.correct(distances, :local_scaling, Options { list_size: 1, neighborhood: 3 }).adjustment
+}
+
+test "a query that can't reach some items is still corrected for the hub" {
+  ranked = rank_reachable(scaling_with_a_hub(), [3.5, none, none, none, 4.0])
+  expect ranked[..2].map(neighbor => (neighbor.item, neighbor.distance))
+    == [(4, -7.0 / 16.0), (0, 5.0 / 16.0)]
+}
