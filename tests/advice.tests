@@ -189,3 +189,20 @@ test "a query that can't reach some items is still corrected for the hub" {
   expect ranked[..2].map(neighbor => (neighbor.item, neighbor.distance))
     == [(4, -7.0 / 16.0), (0, 5.0 / 16.0)]
 }
+
+// A sample's distances are under 200, so 1000 is farther, and too small to be lost in rounding.
+test "the items that a query can reach are in the order that they'd have if the rest were just far" (
+  sample: Sample,
+  query_levels: [u8?; 24],
+) {
+  query = query_levels[..sample.item_count].map(
+    given => given.map(level => F64(Int(level) % sample.level_count))
+  )
+  options = Options { list_size: 1, neighborhood: sample.list_size() }
+  for method in Method.all {
+    adjustment = hubness.correct(sample.distances(), method, options).adjustment
+    far = adjustment.rerank(query.map(distance => distance else 1000.0))
+    expect items_of(rank_reachable(adjustment, query)).filter(item => query[item] is not none)
+      == items_of(far).filter(item => query[item] is not none)
+  }
+}
