@@ -33,6 +33,7 @@ These hold for search results too. When all the distances are given, every other
 16. With no preferred method, the usual choice is recommended, whatever the margin.
 17. By every method, the time to rerank a shortlist doesn't grow with the number of items in the
     collection.
+18. A user who follows README.md's advice gets what it promises.
 
 ## Other rules
 - Equal corrected distances are ordered by the original ones. If those tie too, a list takes the
@@ -57,6 +58,8 @@ These hold for search results too. When all the distances are given, every other
   is named, and if a known match is wrong too, the margin is.
 - Mutual proximity uses all of an item's known distances, so `neighborhood` doesn't affect it. One
   that's too large is still refused.
+- Rule 17 allows for mutual proximity's binary search of each candidate's known distances. If it was
+  fitted to a matrix, that takes one more comparison each time that the collection doubles.
 - An item may be in its own search results any number of times.
 - A list size or a neighborhood that isn't less than the number of items is refused as that, and not
   for an item's lack of partners. Otherwise the lowest item that's short of either is named.

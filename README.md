@@ -120,6 +120,8 @@ queries. A negated cosine, or one minus the cosine, acts as a squared distance, 
 fn distance_for(cosine: F64) -> F64 { max(2.0 - 2.0 * cosine, 0.0).sqrt() }
 ```
 
+Don't give a huge number for a pair that's unreachable. Leave the pair out, as Limits describes.
+
 A call that refuses its input fails with a `Problem`, which says what's wrong.
 
 | Call | What it does |
@@ -207,6 +209,15 @@ items. With the default options, one of 21 takes a few microseconds by any metho
   results and shortlists is for an index that returns the true nearest items. An approximate one can
   leave another item above an exact copy, even when it finds the copy. To be sure of a copy, look
   for an `original_distance` of 0 yourself.
+- **A huge number for "unreachable" can silently bring the hubs back in local scaling.** Infinity is
+  refused, and any finite number is taken as a real distance. If one such as 3.4e38 is in a query's
+  neighborhood, rounding wipes out the correction, and the items come in their original order. That
+  starts at about 10^15 times the differences that matter. In an item's neighborhood, even a much
+  smaller one can put that item first for everything that it reaches. So **leave those items out of
+  a shortlist, and those pairs out of search results.** In place of a full query or a matrix that
+  would need such a number, use `rerank_shortlist` or `Distances.from_results`. A shortlist of all
+  that a query can reach is long enough. Each item still needs as many partners as the list size,
+  and the one with the fewest limits the neighborhood.
 - **Rounding can settle a near tie in local scaling,** which has no tolerance for nearly equal
   distances. So a change of units, such as giving the same distances in tenths, can change its
   lists, and so the recommendation.
@@ -296,6 +307,7 @@ items. With the default options, one of 21 takes a few microseconds by any metho
 - That the same holds for an exact index's results and shortlists, if they're as long as Limits says.
 - That a shortlist gets the full query's distances, if it's longer than a neighborhood and all the
   items that it leaves out are farther.
+- That a shortlist of the items that a query can reach is ranked as if the rest were merely farther.
 - That the original outcome's adjustment leaves a query's distances alone.
 - That `Distances.by` keeps the distances that your own function gives.
 - Which known matches are refused, the default neighborhood, `from_rows_averaged`, `surplus_share`

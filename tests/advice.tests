@@ -166,9 +166,14 @@ fn expect_copies_first(ranked: [Neighbor], copy_count: Int) {
   expect ranked.first_items(copy_count).all(neighbor => neighbor.original_distance == 0.0)
 }
 
-// README.md gives no way to say that a query can't reach an item, and infinity is refused.
-fn rank_reachable(adjustment: Adjustment, query: [F64?]) -> List<Neighbor> {
-  adjustment.rerank(query.map(distance => distance else 3.4e38))
+// README.md says to leave out the items that can't be reached.
+fn reachable(distances: [F64?]) -> List<Candidate> {
+  var found = List<Candidate>()
+  for item, given in distances {
+    if given is some(distance) { found.push(Candidate { item, distance }) }
+  }
+
+  found
 }
 
 // Local scaling for README.md's first matrix, in which item 0 is the hub.
@@ -185,12 +190,35 @@ fn scaling_with_a_hub() -> Adjustment {
 }
 
 test "a query that can't reach some items is still corrected for the hub" {
-  ranked = rank_reachable(scaling_with_a_hub(), [3.5, none, none, none, 4.0])
-  expect ranked[..2].map(neighbor => (neighbor.item, neighbor.distance))
+  ranked = scaling_with_a_hub().rerank_shortlist(reachable([3.5, none, none, none, 4.0]))
+  expect ranked.map(neighbor => (neighbor.item, neighbor.distance))
     == [(4, -7.0 / 16.0), (0, 5.0 / 16.0)]
 }
 
-// A sample's distances are under 200, so 1000 is farther, and too small to be lost in rounding.
+test "a huge number for the items that a query can't reach brings the hub back" {
+  (far, first) = each((9.0, 4), (1_000_000.0, 4), (3.4e38, 0))
+  expect scaling_with_a_hub().rerank([3.5, far, far, far, 4.0])[0].item == first
+}
+
+test "an item that reaches few others is put first by a large number for the rest, unless they're left out" {
+  // Item 3 only reaches item 0, and is far from it.
+  rows: List<List<F64?>> = [
+    [0.0, 1.0, 2.0, 50.0],
+    [1.0, 0.0, 1.0, none],
+    [2.0, 1.0, 0.0, none],
+    [50.0, none, none, 0.0],
+  ]
+
+  options = Options { list_size: 1 }
+  far = each(1_000_000.0, 3.4e38)
+  filled = Distances.by(4, (a, b) => rows[a][b] else far)
+  expect hubness.correct(filled, :local_scaling, options).lists.items()[0] == [3]
+
+  left_out = Distances.from_results(rows.map(row => reachable(row)))
+  expect hubness.correct(left_out, :local_scaling, options).lists.items()[0] == [1]
+}
+
+// A sample's distances are under 200, so 1000 is farther, and too small to round them away.
 test "the items that a query can reach are in the order that they'd have if the rest were just far" (
   sample: Sample,
   query_levels: [u8?; 24],
@@ -202,7 +230,7 @@ test "the items that a query can reach are in the order that they'd have if the 
   for method in Method.all {
     adjustment = hubness.correct(sample.distances(), method, options).adjustment
     far = adjustment.rerank(query.map(distance => distance else 1000.0))
-    expect items_of(rank_reachable(adjustment, query)).filter(item => query[item] is not none)
+    expect items_of(adjustment.rerank_shortlist(reachable(query)))
       == items_of(far).filter(item => query[item] is not none)
   }
 }
