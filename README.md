@@ -207,12 +207,13 @@ items. With the default options, one of 21 takes a few microseconds by any metho
   copy comes first at any length.
 - **If your index misses near items, no number of results is sure to be enough.** The advice on
   results and shortlists is for an index that returns the true nearest items. An approximate one can
-  leave another item above an exact copy, even when it finds the copy. To be sure of a copy, look
-  for an `original_distance` of 0 yourself.
+  leave another item above an exact copy, even when it finds the copy. To be sure of a copy, take
+  the candidate with the smallest `original_distance`. With cosines, rounding can leave that just
+  above 0.
 - **A huge number for "unreachable" can silently bring the hubs back in local scaling.** Infinity is
   refused, and any finite number is taken as a real distance. If one such as 3.4e38 is in a query's
   neighborhood, rounding wipes out the correction, and the items come in their original order. That
-  starts at about 10^15 times the differences that matter. In an item's neighborhood, even a much
+  can start at about 10^15 times the differences that matter. In an item's neighborhood, even a much
   smaller one can put that item first for everything that it reaches. So **leave those items out of
   a shortlist, and those pairs out of search results.** In place of a full query or a matrix that
   would need such a number, use `rerank_shortlist` or `Distances.from_results`. A shortlist of all
@@ -270,8 +271,8 @@ items. With the default options, one of 21 takes a few microseconds by any metho
   the original distance, and then to the lower item number. That holds for any adjustment, even one
   that was read from a damaged file.
 - By every method, the steps that `rerank_shortlist` takes have a limit that depends only on the
-  shortlist's length and the neighborhood. A hash lookup counts as one step, and the limit has room
-  for mutual proximity's binary search of an item's distances, however many it has.
+  shortlist's length and the neighborhood. The limit is a generous one, with room for mutual
+  proximity's binary search of an item's distances, however many it has.
 - `adjustment.neighborhood()` is none just for mutual proximity and the original outcome. Otherwise,
   if you chose a neighborhood, it's that one.
 - Shared reciprocal neighbors works out how near a query must be to join an item's neighborhood.
@@ -283,7 +284,8 @@ items. With the default options, one of 21 takes a few microseconds by any metho
   numbers as they're computed. So where both items of each pair found the other, getting a matrix's
   answers also rests on the tests of that mean.
 - They don't rule out a panic, or a call that never ends.
-- They rely on the claims of Stet's own libraries.
+- They rely on the claims of Stet's own libraries, and on its count of steps, in which a hash lookup
+  always costs the same.
 
 **Checked at run time.**
 - That corrected distances are finite, and so is the mean of two results. A call would panic rather
@@ -303,8 +305,9 @@ items. With the default options, one of 21 takes a few microseconds by any metho
   slightly, in the collection and for a query.
 - That nothing is ranked before an exact copy, when all the distances are given, both for the
   collection and for the query. In local scaling that needs distances that obey the triangle
-  inequality, which squared ones and negated cosines don't. Those from `distance_for` do.
-- That the same holds for an exact index's results and shortlists, if they're as long as Limits says.
+  inequality, which squared ones and negated cosines don't. Those from `distance_for` do, apart from
+  rounding.
+- That the same holds for an exact index's results and shortlists that are as long as Limits says.
 - That a shortlist gets the full query's distances, if it's longer than a neighborhood and all the
   items that it leaves out are farther.
 - That a shortlist of the items that a query can reach is ranked as if the rest were merely farther.

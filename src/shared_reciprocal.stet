@@ -249,8 +249,7 @@ fn SharedReciprocal.overlaps_of(self, candidates: [Neighbor], members: [Int]) ->
   }
 
   // Counting in a table is several times as fast as in a Map, but a table has an entry for every
-  // item. So it's only used if the lookups that it saves pay for those, as a full query's always
-  // do.
+  // item. So it's only used if the lookups that it saves pay for those, as a full query's do.
   lookups = members.size * @neighborhood + candidates.size
   if @circles.size / entries_per_lookup <= lookups {
     overlaps = @overlaps_with(members)

@@ -200,7 +200,7 @@ test "a huge number for the items that a query can't reach brings the hub back" 
   expect scaling_with_a_hub().rerank([3.5, far, far, far, 4.0])[0].item == first
 }
 
-test "an item that reaches few others is put first by a large number for the rest, unless they're left out" {
+test "a large number for unreachable pairs puts a remote item first, and leaving them out doesn't" {
   // Item 3 only reaches item 0, and is far from it.
   rows: List<List<F64?>> = [
     [0.0, 1.0, 2.0, 50.0],
