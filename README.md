@@ -270,9 +270,6 @@ items. With the default options, one of 21 takes a few microseconds by any metho
 - Both return each candidate exactly once, with a finite distance, the nearest first. A tie goes to
   the original distance, and then to the lower item number. That holds for any adjustment, even one
   that was read from a damaged file.
-- By every method, the steps that `rerank_shortlist` takes have a limit that depends only on the
-  shortlist's length and the neighborhood. The limit is a generous one, with room for mutual
-  proximity's binary search of an item's distances, however many it has.
 - `adjustment.neighborhood()` is none just for mutual proximity and the original outcome. Otherwise,
   if you chose a neighborhood, it's that one.
 - Shared reciprocal neighbors works out how near a query must be to join an item's neighborhood.
@@ -284,8 +281,7 @@ items. With the default options, one of 21 takes a few microseconds by any metho
   numbers as they're computed. So where both items of each pair found the other, getting a matrix's
   answers also rests on the tests of that mean.
 - They don't rule out a panic, or a call that never ends.
-- They rely on the claims of Stet's own libraries, and on its count of steps, in which a hash lookup
-  always costs the same.
+- They rely on the claims of Stet's own libraries.
 
 **Checked at run time.**
 - That corrected distances are finite, and so is the mean of two results. A call would panic rather
@@ -317,6 +313,7 @@ items. With the default options, one of 21 takes a few microseconds by any metho
   and the skewness.
 - Which item or number a refusal names.
 - That a saved adjustment reads back as it was, with its neighborhood.
-- The time for 100,000 items' results, and the size of their saved adjustments. That shortlists take
-  about as long among 500,000 items as among 10,000. Memory, and the time for a full query, are
-  measured by hand.
+- That a shortlist's time doesn't grow with the collection, by any method. Shortlists take about as
+  long among 500,000 items as among 10,000. The time for a full query is measured by hand.
+- The time for 100,000 items' results, and the size of their saved adjustments. Memory is measured
+  by hand.

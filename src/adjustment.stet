@@ -1,7 +1,6 @@
 // Reranks later queries by what a correction learned from the collection.
 
 import bytes { Bytes }
-import cost
 import json { Json }
 import ./lists { Neighbor, are_candidates, are_finite, has_no_repeats, is_nearer }
 import ./local_scaling { LocalScaling }
@@ -79,11 +78,6 @@ pub fn Adjustment.rerank_shortlist(self, shortlist: [Candidate]) -> List<Neighbo
       }
     }
   }
-
-  // The work goes by the shortlist and the neighborhood, however many items the collection has.
-  // Sorting accounts for most of the 1000.
-  claim cost.steps()
-    <= 1000 * (shortlist.size + 1) + 100 * shortlist.size * (@neighborhood() else 0)
 
   check_shortlist(shortlist, @item_count())
   if shortlist.is_empty() { return [] }

@@ -10,7 +10,6 @@
 // related to nothing, and so equally far from everything.
 
 import bytes { Bytes }
-import cost
 import json { Json }
 import parallel
 import ./distances { Distances }
@@ -209,7 +208,6 @@ pub fn SharedReciprocal.correct_query(self, candidates: [Neighbor]) -> List<F64>
   proved require are_candidates(candidates, @item_count())
 
   claim result.size == candidates.size and every distance in result { 0.0 <= distance <= 1.0 }
-  claim cost.steps() <= 100 * candidates.size * (@neighborhood + 2)
 
   reciprocal = neighborhood_in(candidates, @neighborhood + 1)
     .filter(candidate => candidate.original_distance <= @radii[candidate.item])
@@ -240,8 +238,6 @@ fn SharedReciprocal.overlaps_of(self, candidates: [Neighbor], members: [Int]) ->
     overlap == members.count(member => is_in(member, circle)) and overlap <= circle.size
   }
 
-  claim cost.steps() <= 50 * (members.size * @neighborhood + candidates.size)
-
   prove every circle in @circles {
     members.count(member => is_in(member, circle)) <= circle.size
   } by {
@@ -270,7 +266,6 @@ fn SharedReciprocal.overlaps_with(self, members: [Int]) -> List<u32> {
   }
 
   claim every item, overlap in result { overlap <= members.size and overlap <= @circles[item].size }
-  claim cost.steps() <= @circles.size + members.size * (@neighborhood + 2) + 1
 
   var overlaps = List.filled(@circles.size, u32(0))
   for done, member in members {
@@ -304,8 +299,6 @@ fn SharedReciprocal.nonzero_overlaps_with(self, members: [Int]) -> Map<Int, Int>
   claim every item, circle in @circles {
     (result.get(item) else 0) == members.count(member => is_in(member, circle))
   }
-
-  claim cost.steps() <= 10 * members.size * @neighborhood
 
   var overlaps = Map<Int, Int>()
   for done, member in members {

@@ -1,7 +1,7 @@
 // How long a shortlist has to be, and how long it takes, as a user sees them.
 
 import bytes
-import hubness { Adjustment, Distances, Options, Report }
+import hubness { Adjustment, Candidate, Distances, Options, Report }
 import json
 import ../src/samples { Sample, five_results, on_line, results_of }
 
@@ -48,4 +48,26 @@ test "a shortlist that's no longer than the neighborhood is accepted, but can pu
   expect adjustment.rerank_shortlist(shortlist[..2])
       .map(neighbor => (neighbor.item, neighbor.distance))
     == [(2, 0.0), (1, 0.25)]
+}
+
+// Item 0 is everyone's partner, and the others also have the two that follow them.
+fn results_with_a_hub(owner: Int, item_count: Size) -> List<Candidate> {
+  List.filled_by(3, at => Candidate {
+    item: if at == 0 { 0 } else { 1 + (owner + at - 1) % (item_count - 1) },
+    distance: F64(at + 1),
+  })
+}
+
+// A test's limit on its steps allows work for each of these candidates. It doesn't allow each query
+// to go over all the items, or all the hub's partners, even just to clear a table.
+test "by every method, a shortlist's work doesn't go by the number of items" {
+  item_count = 500_000
+  results = List.filled_by(item_count, owner => results_with_a_hub(owner, item_count))
+  report = hubness.analyze(Distances.from_results(results), Options { list_size: 1 })
+  for outcome in [report.original] + report.corrections {
+    for owner, found in results {
+      shortlist = found[..1 + owner % 3]
+      expect outcome.adjustment.rerank_shortlist(shortlist).size == shortlist.size
+    }
+  }
 }
