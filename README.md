@@ -246,7 +246,7 @@ items. With the default options, one of 21 takes a few microseconds by any metho
 - An item's appearance count is the number of lists that it's in, and the counts add up exactly to
   the total length of the lists.
 - The hubs, the orphans and the surplus follow from those counts, by the rules above. The hubs come
-  with the most popular first, and the orphans in order of their numbers.
+  with the most popular first, and then in order of their numbers, as the orphans do.
 
 **The recommendation**
 - A report has an outcome for every method, with the lists and the adjustment that `correct` gives.
