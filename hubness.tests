@@ -1,5 +1,7 @@
 import random
-import ./src/samples { Sample, noisy_pairs, on_line, partial_star }
+import ./src/samples {
+  Sample, five_as_matrix, noisy_pairs, on_line, query_for_five, star_with_far_points,
+}
 
 test "a list needs at least one neighbor, and can't need more than there are" {
   distances = on_line([0.0, 1.0, 3.0])
@@ -89,7 +91,7 @@ test "with the default options and no matches, the imbalance alone decides" {
 }
 
 test "a report names the hubs of a small collection, in corrected lists too" {
-  report = analyze(partial_star(21, 18))
+  report = analyze(star_with_far_points(21, 18))
   expect report.original.imbalance.hubs == [0] and report.recommended() is none
 
   scaled = report.corrections[0]
@@ -122,19 +124,12 @@ test "the default neighborhood is twice the list size, or all the other items" {
 }
 
 test "the README's example" {
-  distances = Distances.from_rows([
-    [0.0, 1.0, 2.0, 3.0, 4.0],
-    [1.0, 0.0, 9.0, 9.0, 9.0],
-    [2.0, 9.0, 0.0, 9.0, 9.0],
-    [3.0, 9.0, 9.0, 0.0, 5.0],
-    [4.0, 9.0, 9.0, 5.0, 0.0],
-  ])
-
+  distances = five_as_matrix()
   report = analyze(distances, Options { list_size: 1 }, Set.of([Match { item: 4, partner: 3 }]))
   expect report.original.imbalance.hubs == [0] and report.original.imbalance.orphans == [2, 3, 4]
   expect report.best().method == :mutual_proximity
   expect report.best().lists.items() == [[1], [0], [0], [4], [3]]
-  expect report.best().adjustment.rerank([3.5, 9.0, 9.0, 6.0, 4.0])[0].item == 4
+  expect report.best().adjustment.rerank(query_for_five())[0].item == 4
 }
 
 test "the README's blank items are all named as hubs only once they're shuffled" {

@@ -4,7 +4,9 @@ import json
 import ./correction { Method }
 import ./distances { Distances }
 import ./options { Options }
-import ./samples { Sample, five_results, noisy_pairs, on_line, row_of }
+import ./samples {
+  Sample, five_searched, noisy_pairs, on_line, query_for_five, row_of, shortlist_for_five,
+}
 
 fn fitted(method: Method, distances: Distances, neighborhood: Int) -> Adjustment {
   correction.apply(method, distances, Options { list_size: 1, neighborhood }).adjustment
@@ -245,7 +247,7 @@ test "a matrix's mutual proximity is still read and written as it was" {
 }
 
 test "bytes with any bit flipped are refused, or still give finite distances" {
-  distances = each(on_line([0.0, 1.0, 2.5, 7.0]), Distances.from_results(five_results()))
+  distances = each(on_line([0.0, 1.0, 2.5, 7.0]), five_searched())
   saved = bytes.encode(fitted(each(Method.all), distances, 2))
   var refused = 0
   for bit in 0..8 * saved.size {
@@ -298,7 +300,7 @@ test "saving and reading take work in proportion to what's saved, at the largest
 
 // The adjustment of the five search results, after it's been saved and read back in both formats.
 fn read_back(method: Method) -> Adjustment {
-  adjustment = fitted(method, Distances.from_results(five_results()), 2)
+  adjustment = fitted(method, five_searched(), 2)
   from_json = json.decode<Adjustment>(json.encode(adjustment))
   bytes.try_decode<Adjustment>(bytes.encode(from_json)) else panic("unreadable")
 }
@@ -309,7 +311,7 @@ fn expect_scores(ranked: [Neighbor], expected: [(Int, F64)]) {
 }
 
 test "the saved adjustments of search results rerank a shortlist" {
-  shortlist = [(0, 3.5), (4, 4.0), (3, 6.0)].map(((item, distance)) => Candidate { item, distance })
+  shortlist = shortlist_for_five()
   expect_scores(read_back(:local_scaling).rerank_shortlist(shortlist), [
     (4, -1.0 / 16.0),
     (0, 7.0 / 16.0),
@@ -330,7 +332,7 @@ test "the saved adjustments of search results rerank a shortlist" {
 }
 
 test "an item's non-partners are farther than any query" {
-  expect_scores(read_back(:mutual_proximity).rerank([3.5, 9.0, 9.0, 6.0, 4.0]), [
+  expect_scores(read_back(:mutual_proximity).rerank(query_for_five()), [
     (4, 9.0 / 25.0),
     (0, 3.0 / 5.0),
     (3, 16.0 / 25.0),

@@ -1,4 +1,4 @@
-import ./samples { Sample, five_results, noisy_pairs, on_line }
+import ./samples { Sample, five_searched, noisy_pairs, on_line }
 
 // Everything that the lists hold, as known matches.
 fn matches_in(lists: Lists) -> Set<Match> {
@@ -73,7 +73,7 @@ test "a match whose pair is unknown is out of reach, and is never found" {
   // Item 0 didn't find item 3, but their pair is known.
   pairs = [(1, 3), (3, 1), (0, 3), (1, 0)]
   matches = Set.of(pairs.map(((item, partner)) => Match { item, partner }))
-  report = compare(Distances.from_results(five_results()), Options { list_size: 1 }, matches)
+  report = compare(five_searched(), Options { list_size: 1 }, matches)
   expect report.matches_out_of_reach == 2
   expect report.original.matches_found == 1
   expect report.corrections.all(outcome => outcome.matches_found == 1)

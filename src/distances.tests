@@ -1,4 +1,4 @@
-import ./samples { Sample, five_results, results_of }
+import ./samples { Sample, five_searched, results_of }
 
 test "a matrix is read in both directions, and its diagonal is ignored" {
   distances = Distances.from_rows([[9.0, 1.0, -2.0], [1.0, F64.nan(), 3.0], [-2.0, 3.0, 0.0]])
@@ -51,7 +51,7 @@ test "two directions give their exact mean, rounded once, at any scale" (there: 
 }
 
 test "search results give a known pair's distance in both directions, and none for another" {
-  distances = Distances.from_results(five_results())
+  distances = five_searched()
   expect distances.item_count() == 5 and not distances.is_complete()
   expect distances.get(0, 4) == 4.0 and distances.between(4, 0) == 4.0
   expect distances.get(1, 3) is none and distances.get(3, 1) is none
@@ -60,7 +60,7 @@ test "search results give a known pair's distance in both directions, and none f
 }
 
 test "an item's partners start after it, whichever of the two gave the pair" {
-  distances = Distances.from_results(five_results())
+  distances = five_searched()
   expect distances.partners_of(0) == [1, 2, 3, 4] and distances.partner_count(0) == 4
   expect distances.partners_of(3) == [4, 0] and distances.partner_count(3) == 2
 }

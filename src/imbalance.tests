@@ -1,6 +1,6 @@
 import ./distances { Distances }
 import ./lists { find_lists }
-import ./samples { Sample, on_line, partial_star, star }
+import ./samples { Sample, on_line, star, star_with_far_points }
 
 fn imbalance_of(distances: Distances, list_size: Int) -> Imbalance {
   Imbalance.of(find_lists(distances, distances, list_size))
@@ -26,7 +26,7 @@ test "an item that's in every other list of a small collection is a hub" {
 }
 
 fn hubs_of_star(item_count: Size, near_count: Int) -> List<Int> {
-  imbalance_of(partial_star(item_count, near_count), 10).hubs
+  imbalance_of(star_with_far_points(item_count, near_count), 10).hubs
 }
 
 test hubs_of_star {

@@ -1,4 +1,4 @@
-import ./samples { Sample, lists_by, on_line, results_of }
+import ./samples { Sample, everyone_found_item_2, last_found_nothing, lists_by, on_line }
 
 test "a list has the nearest items, the nearest first" {
   distances = on_line([0.0, 1.0, 3.0, 7.0])
@@ -33,13 +33,7 @@ test "the lists agree with sorting every row in full" (sample: Sample, other_see
 }
 
 test "a list is chosen from its item's partners, whichever of the two gave the pair" {
-  distances = Distances.from_results(results_of([
-    [(2, 4.0), (0, F64.nan()), (1, 1.0)],
-    [(0, 2.0), (3, 3.0)],
-    [(3, 5.0)],
-    [],
-  ]))
-
+  distances = Distances.from_results(last_found_nothing())
   lists = find_lists(distances, distances, 2)
   expect lists.items() == [[1, 2], [0, 3], [0, 3], [1, 2]]
   expect lists.neighbors[0][0] == Neighbor { item: 1, distance: 1.5, original_distance: 1.5 }
@@ -47,7 +41,7 @@ test "a list is chosen from its item's partners, whichever of the two gave the p
 }
 
 test "of partners that tie, a list takes the one that follows its item, though it wasn't found" {
-  distances = Distances.from_results(results_of([[(2, 1.0)], [(2, 1.0)], [(0, 1.0)], [(2, 1.0)]]))
+  distances = Distances.from_results(everyone_found_item_2())
   expect find_lists(distances, distances, 1).items() == [[2], [2], [3], [2]]
 }
 

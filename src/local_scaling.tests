@@ -1,5 +1,7 @@
 import ./lists { find_lists }
-import ./samples { Sample, expect_of_five, five_results, lists_by, results_of, on_line, row_of }
+import ./samples {
+  Sample, expect_of_five, five_searched, last_found_nothing, lists_by, on_line, row_of,
+}
 
 fn corrected(original: Distances, neighborhood: Int) -> Distances {
   require 1 <= neighborhood < original.item_count()
@@ -125,19 +127,11 @@ test "distances whose totals overflow follow the same formula" {
 }
 
 test "search results get a distance for each known pair, and for no other" {
-  expect_of_five(corrected(Distances.from_results(five_results()), 2), [
-    -0.75, -0.375, 0.125, 0.5, 1.125, 0.375,
-  ])
+  expect_of_five(corrected(five_searched(), 2), [-0.75, -0.375, 0.125, 0.5, 1.125, 0.375])
 }
 
 test "a spacing counts the partners that an item didn't find" {
-  original = Distances.from_results(results_of([
-    [(2, 4.0), (0, F64.nan()), (1, 1.0)],
-    [(0, 2.0), (3, 3.0)],
-    [(3, 5.0)],
-    [],
-  ]))
-
+  original = Distances.from_results(last_found_nothing())
   expect corrected(original, 2).get(0, 1) == -0.5
 }
 

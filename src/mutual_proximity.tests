@@ -1,5 +1,7 @@
 import ./lists { find_lists }
-import ./samples { Sample, expect_of_five, five_results, lists_by, on_line, results_of, row_of }
+import ./samples {
+  Sample, everyone_found_item_2, expect_of_five, five_searched, lists_by, on_line, row_of,
+}
 
 fn corrected(original: Distances) -> Distances {
   require original.item_count() >= 2
@@ -59,18 +61,11 @@ fn partly_corrected(original: Distances) -> Distances {
 }
 
 test "an item's non-partners all count as farther" {
-  expect_of_five(partly_corrected(Distances.from_results(five_results())), [
-    0.0,
-    0.25,
-    0.5,
-    0.75,
-    7.0 / 16.0,
-    7.0 / 16.0,
-  ])
+  expect_of_five(partly_corrected(five_searched()), [0.0, 0.25, 0.5, 0.75, 7.0 / 16.0, 7.0 / 16.0])
 }
 
 test "partners that tie don't count as farther, whichever of them gave their pairs" {
-  original = Distances.from_results(results_of([[(2, 1.0)], [(2, 1.0)], [(0, 1.0)], [(2, 1.0)]]))
+  original = Distances.from_results(everyone_found_item_2())
   distances = partly_corrected(original)
   expect [0, 1, 3].all(item => distances.between(item, 2).is_near(2.0 / 3.0, 1e-15))
 }

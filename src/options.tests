@@ -1,8 +1,8 @@
 import ./results { Candidate }
-import ./samples { five_results, results_of }
+import ./samples { five_searched, results_of }
 
 fn problem_for_five(list_size: Int, neighborhood: Int?) -> Problem? {
-  distances = Distances.from_results(five_results())
+  distances = five_searched()
   Options { list_size, neighborhood }.check(distances) catch problem { return problem }
   none
 }

@@ -1,13 +1,7 @@
-import ./samples { Sample, five_results, plain_distance, results_of }
+import ./samples { Sample, five_results, last_found_nothing, plain_distance, results_of }
 
 test "a pair is known if either item found the other, and gets the mean if both did" {
-  partners = Partners.of(results_of([
-    [(2, 4.0), (0, F64.nan()), (1, 1.0)],
-    [(0, 2.0), (3, 3.0)],
-    [(3, 5.0)],
-    [],
-  ]))
-
+  partners = Partners.of(last_found_nothing())
   expect partners.rows == results_of([
     [(1, 1.5), (2, 4.0)],
     [(0, 1.5), (3, 3.0)],

@@ -38,10 +38,10 @@ pub fn Sample.on_grid(self) -> Distances {
 }
 
 // Item 0 is at 1 from every other item, and they're at 2 from each other.
-pub fn star(item_count: Size) -> Distances { partial_star(item_count, item_count - 1) }
+pub fn star(item_count: Size) -> Distances { star_with_far_points(item_count, item_count - 1) }
 
 // The same, but only items 1 to `near_count` are at 1 from item 0. The rest are at 3 from it.
-pub fn partial_star(item_count: Size, near_count: Int) -> Distances {
+pub fn star_with_far_points(item_count: Size, near_count: Int) -> Distances {
   Distances.by(item_count, (a, b) => if a != 0 { 2.0 } else if b <= near_count { 1.0 } else { 3.0 })
 }
 
@@ -86,22 +86,6 @@ pub fn lists_by(
   })
 }
 
-// Search results from pairs of an item and a distance.
-pub fn results_of(rows: [List<(Int, F64)>]) -> List<List<Candidate>> {
-  rows.map(row => row.map(((item, distance)) => Candidate { item, distance }))
-}
-
-// Every item found item 0. Items 1 and 2 found each other too, and so did items 3 and 4.
-pub fn five_results() -> List<List<Candidate>> {
-  results_of([
-    [(1, 1.0), (2, 2.0)],
-    [(0, 1.0), (2, 6.0)],
-    [(0, 2.0), (1, 6.0)],
-    [(0, 3.0), (4, 5.0)],
-    [(0, 4.0), (3, 5.0)],
-  ])
-}
-
 // Shuffled results of many lengths, whose two directions often differ. Some are empty and some have
 // their own item, but every item has a partner. The distances are even, so their means are whole.
 pub fn Sample.results(self) -> List<List<Candidate>> {
@@ -143,4 +127,57 @@ pub fn expect_of_five(corrected: Distances, expected: [F64]) {
       expect corrected.get(a, b) == distance and corrected.get(b, a) == distance
     }
   }
+}
+
+// One search's results, from pairs of an item and a distance.
+pub fn candidates_of(pairs: [(Int, F64)]) -> List<Candidate> {
+  pairs.map(((item, distance)) => Candidate { item, distance })
+}
+
+// The same, for each item of a collection.
+pub fn results_of(rows: [List<(Int, F64)>]) -> List<List<Candidate>> {
+  rows.map(row => candidates_of(row))
+}
+
+// README.md's first example. Item 0 is nearest to everything, and items 3 and 4 belong together.
+pub fn five_rows() -> List<List<F64>> {
+  [
+    [0.0, 1.0, 2.0, 3.0, 4.0],
+    [1.0, 0.0, 9.0, 9.0, 9.0],
+    [2.0, 9.0, 0.0, 9.0, 9.0],
+    [3.0, 9.0, 9.0, 0.0, 5.0],
+    [4.0, 9.0, 9.0, 5.0, 0.0],
+  ]
+}
+
+pub fn five_as_matrix() -> Distances { Distances.from_rows(five_rows()) }
+
+// README.md's second example. The other items all found item 0. Items 1 and 2 found each other too,
+// and so did items 3 and 4.
+pub fn five_results() -> List<List<Candidate>> {
+  results_of([
+    [(1, 1.0), (2, 2.0)],
+    [(0, 1.0), (2, 6.0)],
+    [(0, 2.0), (1, 6.0)],
+    [(0, 3.0), (4, 5.0)],
+    [(0, 4.0), (3, 5.0)],
+  ])
+}
+
+pub fn five_searched() -> Distances { Distances.from_results(five_results()) }
+
+// The query of both examples. It's nearest to the hub, but belongs with item 4.
+pub fn query_for_five() -> List<F64> { [3.5, 9.0, 9.0, 6.0, 4.0] }
+
+pub fn shortlist_for_five() -> List<Candidate> { candidates_of([(0, 3.5), (4, 4.0), (3, 6.0)]) }
+
+// Item 3 has no results, but two others found it. Item 0 found itself, and it disagrees with item 1
+// about their distance.
+pub fn last_found_nothing() -> List<List<Candidate>> {
+  results_of([[(2, 4.0), (0, F64.nan()), (1, 1.0)], [(0, 2.0), (3, 3.0)], [(3, 5.0)], []])
+}
+
+// Item 2 has three partners that tie, and it found just one of them.
+pub fn everyone_found_item_2() -> List<List<Candidate>> {
+  results_of([[(2, 1.0)], [(2, 1.0)], [(0, 1.0)], [(2, 1.0)]])
 }

@@ -1,5 +1,5 @@
 import json
-import ./samples { Sample, expect_of_five, five_results, on_line, results_of, row_of }
+import ./samples { Sample, everyone_found_item_2, expect_of_five, five_searched, on_line, row_of }
 
 fn corrected(original: Distances, neighborhood: Int) -> Distances {
   require 1 <= neighborhood < original.item_count()
@@ -116,13 +116,11 @@ test "large circles are read back without delay" {
 }
 
 test "search results get a distance for each known pair, and for no other" {
-  expect_of_five(corrected(Distances.from_results(five_results()), 2), [
-    0.0, 0.0, 1.0, 1.0, 0.0, 0.0,
-  ])
+  expect_of_five(corrected(five_searched(), 2), [0.0, 0.0, 1.0, 1.0, 0.0, 0.0])
 }
 
 test "a tie among partners is left out of a neighborhood, whichever of them gave their pairs" {
-  original = Distances.from_results(results_of([[(2, 1.0)], [(2, 1.0)], [(0, 1.0)], [(2, 1.0)]]))
+  original = Distances.from_results(everyone_found_item_2())
   distances = corrected(original, 1)
   expect [0, 1, 3].all(item => distances.get(item, 2) == 1.0)
 }

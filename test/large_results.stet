@@ -7,7 +7,7 @@ const item_count = 100_000
 
 // Item 0 has items 1 to 100, at 1. Every other item has item 0 at 1, and the 99 that follow it at 2
 // to 100. Item 1 follows the last.
-fn results_of(owner: Int) -> List<Candidate> {
+fn results_around_a_hub(owner: Int) -> List<Candidate> {
   List.filled_by(100, at => {
     if owner == 0 { return Candidate { item: at + 1, distance: 1.0 } }
     item = if at == 0 { 0 } else { 1 + (owner - 1 + at) % (item_count - 1) }
@@ -22,7 +22,7 @@ fn check(is_met: Bool, expectation: Str) {
 }
 
 fn main() {
-  results = List.filled_by(item_count, owner => results_of(owner))
+  results = List.filled_by(item_count, owner => results_around_a_hub(owner))
   start = Clock.monotonic()
   report = hubness.analyze(Distances.from_results(results))
   elapsed = Clock.monotonic() - start

@@ -3,12 +3,12 @@
 import hubness { Adjustment, Candidate, Distances, Report }
 
 // An item has the 21 that follow it around the ring, at 1 to 21.
-fn results_of(owner: Int, item_count: Size) -> List<Candidate> {
+fn results_in_ring(owner: Int, item_count: Size) -> List<Candidate> {
   List.filled_by(21, at => Candidate { item: (owner + at + 1) % item_count, distance: F64(at + 1) })
 }
 
 fn analyze_ring(item_count: Size) -> Report {
-  results = List.filled_by(item_count, owner => results_of(owner, item_count))
+  results = List.filled_by(item_count, owner => results_in_ring(owner, item_count))
   hubness.analyze(Distances.from_results(results))
 }
 
@@ -16,7 +16,7 @@ fn time_shortlists(adjustment: Adjustment) -> Duration {
   item_count = adjustment.item_count()
   start = Clock.monotonic()
   for query in 0..200_000 {
-    ranked = adjustment.rerank_shortlist(results_of(query % item_count, item_count))
+    ranked = adjustment.rerank_shortlist(results_in_ring(query % item_count, item_count))
     check(ranked.size == 21, "every candidate is ranked")
   }
 
@@ -30,7 +30,7 @@ fn check(is_met: Bool, expectation: Str) {
 }
 
 fn check_first_shortlist(shared_reciprocal: Adjustment) {
-  ranked = shared_reciprocal.rerank_shortlist(results_of(0, shared_reciprocal.item_count()))
+  ranked = shared_reciprocal.rerank_shortlist(results_in_ring(0, shared_reciprocal.item_count()))
   check(
     ranked.map(neighbor => neighbor.item) == List.filled_by(21, at => at + 1),
     "items 1 to 21 come in order",

@@ -3,7 +3,7 @@
 import hubness { Adjustment, Candidate, Distances, Method, Neighbor, Options }
 import math
 import random
-import ../src/samples { Sample, on_line }
+import ../src/samples { Sample, five_as_matrix, on_line }
 
 fn items_of(ranked: [Neighbor]) -> List<Int> { ranked.map(neighbor => neighbor.item) }
 
@@ -178,14 +178,7 @@ fn reachable(distances: [F64?]) -> List<Candidate> {
 
 // Local scaling for README.md's first matrix, in which item 0 is the hub.
 fn scaling_with_a_hub() -> Adjustment {
-  distances = Distances.from_rows([
-    [0.0, 1.0, 2.0, 3.0, 4.0],
-    [1.0, 0.0, 9.0, 9.0, 9.0],
-    [2.0, 9.0, 0.0, 9.0, 9.0],
-    [3.0, 9.0, 9.0, 0.0, 5.0],
-    [4.0, 9.0, 9.0, 5.0, 0.0],
-  ])
-
+  distances = five_as_matrix()
   hubness.correct(distances, :local_scaling, Options { list_size: 1, neighborhood: 3 }).adjustment
 }
 

@@ -1,9 +1,9 @@
 // Preferring a method, as a user does it.
 
 import hubness { Distances, Match, Method, Options, Outcome, Report }
-import ../src/samples { Sample, five_results, on_line, results_of }
-
-fn five() -> Distances { Distances.from_results(five_results()) }
+import ../src/samples {
+  Sample, five_as_matrix, five_searched, last_found_nothing, on_line, shortlist_for_five,
+}
 
 fn preferring(preferred_method: Method?, margin: Int) -> Options {
   Options { list_size: 1, preferred_method, margin }
@@ -22,11 +22,11 @@ fn choice(report: Report) -> (Method?, Method?) {
 }
 
 test "a preferred method that finds as many matches is the best, though its surplus is larger" {
-  report = hubness.analyze(five(), preferring(:local_scaling, 0), matches_of([(4, 3)]))
+  report = hubness.analyze(five_searched(), preferring(:local_scaling, 0), matches_of([(4, 3)]))
   expect choice(report) == (:local_scaling, :mutual_proximity)
   expect report.best().lists.items() == [[1], [0], [0], [0], [3]]
 
-  shortlist = results_of([[(0, 3.5), (4, 4.0), (3, 6.0)]])[0]
+  shortlist = shortlist_for_five()
   ranked = report.best().adjustment.rerank_shortlist(shortlist)
   expect ranked.map(neighbor => (neighbor.item, neighbor.distance))
     == [(4, -1.0 / 16.0), (0, 7.0 / 16.0), (3, 17.0 / 16.0)]
@@ -34,9 +34,10 @@ test "a preferred method that finds as many matches is the best, though its surp
 
 fn choice_with_two_matches(preferred: Method?, margin: Int) -> (Method?, Method?) {
   matches = matches_of([(4, 3), (3, 4)])
-  report = hubness.analyze(five(), preferring(preferred, margin), matches)
+  report = hubness.analyze(five_searched(), preferring(preferred, margin), matches)
   expect report.corrections.map(outcome => outcome.matches_found) == [1, 2, 2]
-  expect outcomes(report) == outcomes(hubness.analyze(five(), Options { list_size: 1 }, matches))
+  expect outcomes(report)
+    == outcomes(hubness.analyze(five_searched(), Options { list_size: 1 }, matches))
   choice(report)
 }
 
@@ -51,21 +52,13 @@ test choice_with_two_matches {
 }
 
 test "a preference works for a matrix too" {
-  distances = Distances.from_rows([
-    [0.0, 1.0, 2.0, 3.0, 4.0],
-    [1.0, 0.0, 9.0, 9.0, 9.0],
-    [2.0, 9.0, 0.0, 9.0, 9.0],
-    [3.0, 9.0, 9.0, 0.0, 5.0],
-    [4.0, 9.0, 9.0, 5.0, 0.0],
-  ])
-
+  distances = five_as_matrix()
   report = hubness.analyze(distances, preferring(:local_scaling, 1), matches_of([(4, 3), (3, 4)]))
   expect choice(report) == (:local_scaling, :mutual_proximity)
 }
 
 test "with no usual choice, a preference changes nothing" {
-  distances =
-    Distances.from_results(results_of([[(2, 4.0), (1, 1.0)], [(0, 2.0), (3, 3.0)], [(3, 5.0)], []]))
+  distances = Distances.from_results(last_found_nothing())
   report = hubness.analyze(distances, Options {
     list_size: 2,
     preferred_method: :local_scaling,
@@ -77,7 +70,7 @@ test "with no usual choice, a preference changes nothing" {
 
 test "no margin lets in a method that finds fewer matches than the original lists" {
   options = preferring(:local_scaling, each(1, 1_000_000))
-  report = hubness.analyze(five(), options, matches_of([(4, 0), (3, 4)]))
+  report = hubness.analyze(five_searched(), options, matches_of([(4, 0), (3, 4)]))
   expect outcomes(report).map(outcome => outcome.matches_found) == [1, 0, 1, 1]
   expect choice(report) == (:mutual_proximity, none)
 }
@@ -132,30 +125,31 @@ test "a negative margin is refused, with or without a preferred method" {
   margin = each(-1, Int.min_value())
   for preferred in [none, some(Method.local_scaling)] {
     options = preferring(preferred, margin)
-    expect hubness.analyze(five(), options) fails :bad_margin(margin)
+    expect hubness.analyze(five_searched(), options) fails :bad_margin(margin)
     for method in Method.all {
-      expect hubness.correct(five(), method, options) fails :bad_margin(margin)
+      expect hubness.correct(five_searched(), method, options) fails :bad_margin(margin)
     }
   }
 }
 
 test "a wrong size is named before a negative margin, and a wrong match after it" {
   options = preferring(none, -1)
-  expect hubness.analyze(five(), Options { ..options, list_size: 3 }) fails :too_few_partners(
-    1,
-    2,
-    3,
-  )
-  expect hubness.analyze(five(), options, Set.of([
+  expect hubness.analyze(five_searched(), Options {
+    ..options,
+    list_size: 3,
+  }) fails :too_few_partners(1, 2, 3)
+
+  expect hubness.analyze(five_searched(), options, Set.of([
     Match { item: 1, partner: 1 },
   ])) fails :bad_margin(-1)
 }
 
 test "applying one correction ignores a preference" {
   options = preferring(:local_scaling, 1)
-  expect hubness.correct(five(), :mutual_proximity, options).distances.get(3, 4) == 7.0 / 16.0
+  expect hubness.correct(five_searched(), :mutual_proximity, options).distances.get(3, 4)
+    == 7.0 / 16.0
   for method in Method.all {
-    expect hubness.correct(five(), method, options)
-      == hubness.correct(five(), method, Options { list_size: 1 })
+    expect hubness.correct(five_searched(), method, options)
+      == hubness.correct(five_searched(), method, Options { list_size: 1 })
   }
 }

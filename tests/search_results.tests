@@ -2,7 +2,10 @@
 
 import hubness { Candidate, Distances, Match, Method, Options, Outcome, Report }
 import random
-import ../src/samples { Sample, five_results, plain_distance, results_of }
+import ../src/samples {
+  Sample, everyone_found_item_2, five_rows, five_searched, last_found_nothing, plain_distance,
+  query_for_five, results_of, shortlist_for_five,
+}
 
 fn summary(outcome: Outcome) -> Text {
   imbalance = outcome.imbalance
@@ -14,8 +17,7 @@ fn outcomes(report: Report) -> List<Outcome> { [report.original] + report.correc
 
 test "five items' results are measured, corrected and compared" {
   matches = Set.of([Match { item: 4, partner: 3 }, Match { item: 1, partner: 3 }])
-  report =
-    hubness.analyze(Distances.from_results(five_results()), Options { list_size: 1 }, matches)
+  report = hubness.analyze(five_searched(), Options { list_size: 1 }, matches)
   expect report.matches_out_of_reach == 1
   expect report.recommended()?.method == :mutual_proximity
   expect outcomes(report).map(outcome => summary(outcome)) == [
@@ -27,13 +29,13 @@ test "five items' results are measured, corrected and compared" {
 }
 
 test "the README's example" {
-  distances = Distances.from_results(five_results())
+  distances = five_searched()
   options = Options { list_size: 1 }
   corrected = hubness.correct(distances, :mutual_proximity, options).distances
   expect corrected.get(3, 4) == 0.4375 and corrected.get(1, 3) is none
 
   matches = Set.of([Match { item: 4, partner: 3 }, Match { item: 1, partner: 3 }])
-  shortlist = results_of([[(0, 3.5), (4, 4.0), (3, 6.0)]])[0]
+  shortlist = shortlist_for_five()
   ranked =
     hubness.analyze(distances, options, matches).best().adjustment.rerank_shortlist(shortlist)
   expect ranked[0].item == 4
@@ -57,13 +59,7 @@ test "the README's item outranks exact copies, unless it found them all" {
 }
 
 test "an item with no results of its own gets a full list" {
-  distances = Distances.from_results(results_of([
-    [(2, 4.0), (0, F64.nan()), (1, 1.0)],
-    [(0, 2.0), (3, 3.0)],
-    [(3, 5.0)],
-    [],
-  ]))
-
+  distances = Distances.from_results(last_found_nothing())
   options = Options { list_size: 2 }
   report = hubness.analyze(distances, options)
   expect report.original.lists.items() == [[1, 2], [0, 3], [0, 3], [1, 2]]
@@ -72,13 +68,13 @@ test "an item with no results of its own gets a full list" {
 }
 
 test "an item that all the others found is a hub, though it found just one" {
-  distances = Distances.from_results(results_of([[(2, 1.0)], [(2, 1.0)], [(0, 1.0)], [(2, 1.0)]]))
+  distances = Distances.from_results(everyone_found_item_2())
   original = hubness.analyze(distances, Options { list_size: 1 }).original
   expect original.lists.items() == [[2], [2], [3], [2]] and original.imbalance.hubs == [2]
 }
 
 test "every call refuses an item with too few partners, and a match that's refused for a matrix" {
-  five = Distances.from_results(five_results())
+  five = five_searched()
   expect hubness.neighbor_lists(five, 3) fails :too_few_partners(1, 2, 3)
   for options in [Options { list_size: 3 }, Options { list_size: 1, neighborhood: 3 }] {
     expect hubness.analyze(five, options) fails :too_few_partners(1, 2, 3)
@@ -93,14 +89,7 @@ test "every call refuses an item with too few partners, and a match that's refus
 }
 
 test "results that hold every pair give the matrix's answers" {
-  rows: List<List<F64>> = [
-    [0.0, 1.0, 2.0, 3.0, 4.0],
-    [1.0, 0.0, 9.0, 9.0, 9.0],
-    [2.0, 9.0, 0.0, 9.0, 9.0],
-    [3.0, 9.0, 9.0, 0.0, 5.0],
-    [4.0, 9.0, 9.0, 5.0, 0.0],
-  ]
-
+  rows = five_rows()
   is_whole = each(true, false)
   results = List.filled_by(5, owner => {
     List
@@ -115,7 +104,7 @@ test "results that hold every pair give the matrix's answers" {
   report = hubness.analyze(searched, options, matches)
   expect report == hubness.analyze(matrix, options, matches)
   expect report.matches_out_of_reach == 0
-  expect report.best().adjustment.rerank([3.5, 9.0, 9.0, 6.0, 4.0])[0].item == 4
+  expect report.best().adjustment.rerank(query_for_five())[0].item == 4
   for method in Method.all {
     expect hubness.correct(searched, method, options) == hubness.correct(matrix, method, options)
   }

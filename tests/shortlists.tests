@@ -3,7 +3,7 @@
 import bytes
 import hubness { Adjustment, Candidate, Distances, Options, Report }
 import json
-import ../src/samples { Sample, five_results, on_line, results_of }
+import ../src/samples { Sample, candidates_of, five_searched, on_line }
 
 // The original outcome's neighborhood is first, and then each method's. Saving mustn't change them.
 fn expect_neighborhoods(report: Report, expected: [Int?]) {
@@ -25,7 +25,7 @@ test "an adjustment tells the neighborhood that it was fitted with, if it uses o
 }
 
 test "a default neighborhood is told as it was cut down to fit the search results" {
-  report = hubness.analyze(Distances.from_results(five_results()), Options { list_size: 2 })
+  report = hubness.analyze(five_searched(), Options { list_size: 2 })
   expect_neighborhoods(report, [none, 2, none, 2])
 }
 
@@ -42,7 +42,7 @@ test "fitting again with the neighborhood that's told gives the same adjustment"
 test "a shortlist that's no longer than the neighborhood is accepted, but can put a copy second" {
   distances = on_line([3.0, 10.0, 11.0, 19.0])
   adjustment = hubness.correct(distances, :shared_reciprocal, Options { list_size: 1 }).adjustment
-  shortlist = results_of([[(1, 0.0), (2, 1.0), (0, 7.0)]])[0]
+  shortlist = candidates_of([(1, 0.0), (2, 1.0), (0, 7.0)])
   expect adjustment.rerank_shortlist(shortlist).map(neighbor => (neighbor.item, neighbor.distance))
     == [(1, 0.0), (2, 0.25), (0, 0.25)]
   expect adjustment.rerank_shortlist(shortlist[..2])
