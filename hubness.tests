@@ -1,6 +1,8 @@
 import random
+import ./src/checks { expect_copies_first, items_of, scores }
 import ./src/samples {
-  Sample, five_as_matrix, noisy_pairs, on_line, query_for_five, star_with_far_points,
+  Sample, copy_of, five_as_matrix, matches_of, noisy_pairs, on_line, query_for_five,
+  star_with_far_points,
 }
 
 test "a list needs at least one neighbor, and can't need more than there are" {
@@ -78,8 +80,8 @@ test "corrected distances are finite for any finite input" (
 
 test "a known match has to name two different items of the collection" {
   (item, partner) = each((1, 1), (-1, 0), (3, 0), (0, -1), (0, 3))
-  expect analyze(on_line([0.0, 1.0, 3.0]), Options { list_size: 1 }, Set.of([
-    Match { item, partner },
+  expect analyze(on_line([0.0, 1.0, 3.0]), Options { list_size: 1 }, matches_of([
+    (item, partner),
   ])) fails :bad_match(item, partner)
 }
 
@@ -106,7 +108,7 @@ test "a report has what each correction gives by itself" (sample: Sample) {
   report = analyze(distances, options)
   expect report.original.imbalance.appearances
     == Imbalance.of(neighbor_lists(distances, options.list_size)).appearances
-  query = List.filled_by(sample.item_count, item => distances.between(0, item))
+  query = copy_of(0, distances)
   for at, method in Method.all {
     alone = correct(distances, method, options)
     outcome = report.corrections[at]
@@ -125,7 +127,7 @@ test "the default neighborhood is twice the list size, or all the other items" {
 
 test "the README's example" {
   distances = five_as_matrix()
-  report = analyze(distances, Options { list_size: 1 }, Set.of([Match { item: 4, partner: 3 }]))
+  report = analyze(distances, Options { list_size: 1 }, matches_of([(4, 3)]))
   expect report.original.imbalance.hubs == [0] and report.original.imbalance.orphans == [2, 3, 4]
   expect report.best().method == :mutual_proximity
   expect report.best().lists.items() == [[1], [0], [0], [4], [3]]
@@ -170,7 +172,7 @@ test "local scaling keeps a tie in a report, and for a query" {
 
   // Items 0 and 1 have spacings of 16/3 and 10/3, so a query that's 1 nearer to item 1 ties them.
   ranked = outcome.adjustment.rerank([2.0, 1.0, 3.0, 6.0])
-  expect ranked.map(neighbor => neighbor.item) == [1, 0, 2, 3]
+  expect items_of(ranked) == [1, 0, 2, 3]
   expect ranked[0].distance == ranked[1].distance
 }
 
@@ -186,11 +188,10 @@ test "a query that's slightly nearer than a tie joins the neighborhood that left
   adjustment = correct(on_line([0.0, 1.0, 2.0]), :shared_reciprocal, options).adjustment
   to_item_1 = each(0.9999, 1.0.nextafter(0.0))
   nearer = adjustment.rerank([1.9999, to_item_1, 0.0001])
-  expect nearer.map(neighbor => (neighbor.item, neighbor.distance))
-    == [(2, 1.0 - 2.0 / 3.0), (1, 1.0 - 2.0 / 3.0), (0, 1.0)]
+  expect scores(nearer) == [(2, 1.0 - 2.0 / 3.0), (1, 1.0 - 2.0 / 3.0), (0, 1.0)]
 
   tied = adjustment.rerank([2.0, 1.0, 0.0])
-  expect tied.map(neighbor => (neighbor.item, neighbor.distance)) == [(2, 0.0), (1, 1.0), (0, 1.0)]
+  expect scores(tied) == [(2, 0.0), (1, 1.0), (0, 1.0)]
 }
 
 test "twins list each other, when a neighborhood has room for just one of them" {
@@ -207,7 +208,7 @@ test "numbering the items another way changes no corrected distance" (
 ) {
   count = sample.item_count
   original = sample.distances()
-  query = List.filled_by(count, item => F64(Int(query_levels[item]) % sample.level_count - 2))
+  query = sample.query(query_levels)
   var rng = random.new(seed), was = List.filled_by(count, item => item)
   rng.shuffle(edit was)
   renumbered = Distances.by(count, (a, b) => original.between(was[a], was[b]))
@@ -232,7 +233,7 @@ test "the corrections that go by rank tell apart distances that differ however s
 ) {
   count = sample.item_count
   wide = sample.distances()
-  query = List.filled_by(count, item => F64(Int(query_levels[item]) % sample.level_count - 2))
+  query = sample.query(query_levels)
   options = Options { list_size: 1, neighborhood: sample.list_size() }
   for lowest in [-1e300, -1.0, -F64.from_bits(2), 1e-9, 1.0, 1e300] {
     var steps: List<F64> = [lowest]
@@ -262,13 +263,10 @@ test "nothing comes before an exact copy, in a list or for a query" (sample: Sam
   for method in Method.all {
     corrected = correct(original, method, options)
     for item, list in corrected.lists.neighbors {
-      query = List.filled_by(sample.item_count, other => original.between(item, other))
-      expect has_copies_first(list) and has_copies_first(corrected.adjustment.rerank(query))
+      query = copy_of(item, original)
+      copy_count = query.count(distance => distance == 0.0) - 1
+      expect_copies_first(list, copy_count)
+      expect_copies_first(corrected.adjustment.rerank(query), copy_count + 1)
     }
   }
-}
-
-fn has_copies_first(ranked: [Neighbor]) -> Bool {
-  copy_count = ranked.count(neighbor => neighbor.original_distance == 0.0)
-  ranked[..copy_count].all(neighbor => neighbor.original_distance == 0.0)
 }

@@ -4,16 +4,15 @@ import json
 import ./correction { Method }
 import ./distances { Distances }
 import ./options { Options }
+import ./checks { expect_scores_near, items_of, scores }
+import ./plain { row_of }
 import ./samples {
-  Sample, five_searched, noisy_pairs, on_line, query_for_five, row_of, shortlist_for_five,
+  Sample, copy_of, five_searched, noisy_pairs, on_line, query_for_five, shortlist_for_five,
+  without_last,
 }
 
 fn fitted(method: Method, distances: Distances, neighborhood: Int) -> Adjustment {
   correction.apply(method, distances, Options { list_size: 1, neighborhood }).adjustment
-}
-
-fn scores(ranked: [Neighbor]) -> List<(Int, F64)> {
-  ranked.map(neighbor => (neighbor.item, neighbor.distance))
 }
 
 test "local scaling judges a query by its own spacing and each item's" {
@@ -36,7 +35,7 @@ test "mutual proximity gives a query what it would get in the collection" (sampl
   if query < 2 { return }
   all = sample.distances()
   joined = correction.apply(:mutual_proximity, all, Options { list_size: 1 }).distances
-  adjustment = fitted(:mutual_proximity, Distances.by(query, (a, b) => all.between(a, b)), 1)
+  adjustment = fitted(:mutual_proximity, without_last(all), 1)
   for neighbor in adjustment.rerank(row_of(query, all)) {
     expect neighbor.distance == joined.between(query, neighbor.item)
   }
@@ -47,15 +46,14 @@ test "a copy of an item finds that item first" (seed: u8) {
   for method in Method.all {
     adjustment = fitted(method, distances, 1 + Int(seed) % 11)
     for item in 0..12 {
-      expect adjustment.rerank(List.filled_by(12, other => distances.between(item, other)))[0].item
-        == item
+      expect adjustment.rerank(copy_of(item, distances))[0].item == item
     }
   }
 }
 
 test "a query that ties with everything gets every item, in order" {
   ranked = fitted(each(Method.all), on_line([1.0, 1.0, 1.0, 1.0]), 2).rerank([5.0, 5.0, 5.0, 5.0])
-  expect ranked.map(neighbor => neighbor.item) == [0, 1, 2, 3]
+  expect items_of(ranked) == [0, 1, 2, 3]
 }
 
 test "a query needs a finite distance to each item" {
@@ -73,7 +71,7 @@ test "a shortlist of the nearest items gets the full query's distances" (seed: u
   neighborhood = 1 + Int(seed) % 8
   shortlist = by_distance[..=neighborhood].reversed()
   for method in Method.all {
-    adjustment = fitted(method, Distances.by(15, (a, b) => all.between(a, b)), neighborhood)
+    adjustment = fitted(method, without_last(all), neighborhood)
     expect adjustment.rerank_shortlist(shortlist) == adjustment.rerank(query)
       .filter(neighbor => shortlist.any(given => given.item == neighbor.item))
   }
@@ -93,7 +91,7 @@ test "a shortlist with ties gets the full query's distances, unless it splits on
     .filled_by(count, item => Candidate { item, distance: query[item] })
     .filter(given => given.distance <= farthest)
   for method in Method.all {
-    adjustment = fitted(method, Distances.by(count, (a, b) => all.between(a, b)), size)
+    adjustment = fitted(method, without_last(all), size)
     expect adjustment.rerank_shortlist(shortlist)
       == adjustment.rerank(query).filter(neighbor => neighbor.original_distance <= farthest)
   }
@@ -102,9 +100,7 @@ test "a shortlist with ties gets the full query's distances, unless it splits on
 test "a shortlist may be smaller than the neighborhood, or empty" {
   adjustment = fitted(each(Method.all), on_line([0.0, 1.0, 3.0, 7.0]), 3)
   expect adjustment.rerank_shortlist([]) == []
-  expect adjustment.rerank_shortlist([Candidate { item: 2, distance: 1.0 }])
-      .map(neighbor => neighbor.item)
-    == [2]
+  expect items_of(adjustment.rerank_shortlist([Candidate { item: 2, distance: 1.0 }])) == [2]
 }
 
 test "a shortlist names items of the collection, once each" {
@@ -126,7 +122,7 @@ test "the order of a shortlist doesn't settle its ties" {
 
 test "a saved adjustment reranks as it did before" {
   all = noisy_pairs(6, 3)
-  adjustment = fitted(each(Method.all), Distances.by(11, (a, b) => all.between(a, b)), 4)
+  adjustment = fitted(each(Method.all), without_last(all), 4)
   query = row_of(11, all)
   expect json.decode<Adjustment>(json.encode(adjustment)).rerank(query) == adjustment.rerank(query)
   from_bytes = bytes.try_decode<Adjustment>(bytes.encode(adjustment)) else panic("unreadable")
@@ -268,7 +264,7 @@ test "local scaling gives a query the formula's distances" (sample: Sample, size
   all = sample.distances()
   count = sample.item_count - 1
   if count < 2 { return }
-  original = Distances.by(count, (a, b) => all.between(a, b))
+  original = without_last(all)
   size = 1 + Int(size_choice) % (count - 1)
   query = row_of(count, all)
   for neighbor in fitted(:local_scaling, original, size).rerank(query) {
@@ -305,26 +301,21 @@ fn read_back(method: Method) -> Adjustment {
   bytes.try_decode<Adjustment>(bytes.encode(from_json)) else panic("unreadable")
 }
 
-fn expect_scores(ranked: [Neighbor], expected: [(Int, F64)]) {
-  expect ranked.map(neighbor => neighbor.item) == expected.map(((item, _)) => item)
-  for at, (_, distance) in expected { expect ranked[at].distance.is_near(distance, 1e-15) }
-}
-
 test "the saved adjustments of search results rerank a shortlist" {
   shortlist = shortlist_for_five()
-  expect_scores(read_back(:local_scaling).rerank_shortlist(shortlist), [
+  expect_scores_near(read_back(:local_scaling).rerank_shortlist(shortlist), [
     (4, -1.0 / 16.0),
     (0, 7.0 / 16.0),
     (3, 17.0 / 16.0),
   ])
 
-  expect_scores(read_back(:mutual_proximity).rerank_shortlist(shortlist), [
+  expect_scores_near(read_back(:mutual_proximity).rerank_shortlist(shortlist), [
     (4, 9.0 / 25.0),
     (0, 3.0 / 5.0),
     (3, 16.0 / 25.0),
   ])
 
-  expect_scores(read_back(:shared_reciprocal).rerank_shortlist(shortlist), [
+  expect_scores_near(read_back(:shared_reciprocal).rerank_shortlist(shortlist), [
     (4, 1.0 / 3.0),
     (3, 2.0 / 3.0),
     (0, 1.0),
@@ -332,7 +323,7 @@ test "the saved adjustments of search results rerank a shortlist" {
 }
 
 test "an item's non-partners are farther than any query" {
-  expect_scores(read_back(:mutual_proximity).rerank(query_for_five()), [
+  expect_scores_near(read_back(:mutual_proximity).rerank(query_for_five()), [
     (4, 9.0 / 25.0),
     (0, 3.0 / 5.0),
     (3, 16.0 / 25.0),

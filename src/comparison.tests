@@ -1,4 +1,5 @@
-import ./samples { Sample, five_searched, noisy_pairs, on_line }
+import ./checks { scores }
+import ./samples { Sample, five_searched, matches_of, noisy_pairs, on_line }
 
 // Everything that the lists hold, as known matches.
 fn matches_in(lists: Lists) -> Set<Match> {
@@ -32,29 +33,21 @@ test "even lists are left alone, and so are later queries" {
   report = compare(on_line([0.0, 1.0, 5.0, 6.0]), Options { list_size: 1 }, Set())
   expect report.recommended() is none
   ranked = report.best().adjustment.rerank([4.0, 3.0, 1.0, 2.0])
-  expect ranked.map(neighbor => (neighbor.item, neighbor.distance))
-    == [(2, 1.0), (3, 2.0), (1, 3.0), (0, 4.0)]
+  expect scores(ranked) == [(2, 1.0), (3, 2.0), (1, 3.0), (0, 4.0)]
 }
 
 test "a match is only looked for in its item's list" {
   distances = on_line([0.0, 1.0, 3.0])
   options = Options { list_size: 1 }
-  expect compare(distances, options, Set.of([Match { item: 2, partner: 1 }])).original.matches_found
-    == 1
-  expect compare(distances, options, Set.of([Match { item: 1, partner: 2 }])).original.matches_found
-    == 0
+  expect compare(distances, options, matches_of([(2, 1)])).original.matches_found == 1
+  expect compare(distances, options, matches_of([(1, 2)])).original.matches_found == 0
 }
 
 test "the most matches win, then the least surplus, then the earliest method" (
   sample: Sample,
   pairs: List<(u8, u8)>,
 ) {
-  all = pairs.map(((a, b)) => Match {
-    item: Int(a) % sample.item_count,
-    partner: Int(b) % sample.item_count,
-  })
-
-  matches = Set.of(all.filter(known => known.item != known.partner))
+  matches = sample.matches(pairs)
   report = compare(sample.distances(), Options { list_size: sample.list_size() }, matches)
   var method: Method? = none
   var found = report.original.matches_found, surplus = report.original.imbalance.surplus
@@ -71,8 +64,7 @@ test "the most matches win, then the least surplus, then the earliest method" (
 
 test "a match whose pair is unknown is out of reach, and is never found" {
   // Item 0 didn't find item 3, but their pair is known.
-  pairs = [(1, 3), (3, 1), (0, 3), (1, 0)]
-  matches = Set.of(pairs.map(((item, partner)) => Match { item, partner }))
+  matches = matches_of([(1, 3), (3, 1), (0, 3), (1, 0)])
   report = compare(five_searched(), Options { list_size: 1 }, matches)
   expect report.matches_out_of_reach == 2
   expect report.original.matches_found == 1

@@ -1,4 +1,5 @@
-import ./samples { Sample, everyone_found_item_2, last_found_nothing, lists_by, on_line }
+import ./plain { lists_by }
+import ./samples { Sample, everyone_found_item_2, last_found_nothing, on_line }
 
 test "a list has the nearest items, the nearest first" {
   distances = on_line([0.0, 1.0, 3.0, 7.0])

@@ -1,7 +1,7 @@
 import ./lists { find_lists }
-import ./samples {
-  Sample, expect_of_five, five_searched, last_found_nothing, lists_by, on_line, row_of,
-}
+import ./checks { expect_of_five }
+import ./plain { lists_by, row_of }
+import ./samples { Sample, five_searched, last_found_nothing, on_line }
 
 fn corrected(original: Distances, neighborhood: Int) -> Distances {
   require 1 <= neighborhood < original.item_count()

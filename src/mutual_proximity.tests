@@ -1,7 +1,7 @@
 import ./lists { find_lists }
-import ./samples {
-  Sample, everyone_found_item_2, expect_of_five, five_searched, lists_by, on_line, row_of,
-}
+import ./checks { expect_of_five }
+import ./plain { lists_by, row_of }
+import ./samples { Sample, everyone_found_item_2, five_searched, on_line }
 
 fn corrected(original: Distances) -> Distances {
   require original.item_count() >= 2

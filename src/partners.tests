@@ -1,4 +1,5 @@
-import ./samples { Sample, five_results, last_found_nothing, plain_distance, results_of }
+import ./plain { plain_distance }
+import ./samples { Sample, five_results, last_found_nothing, results_of }
 
 test "a pair is known if either item found the other, and gets the mean if both did" {
   partners = Partners.of(last_found_nothing())

@@ -2,6 +2,7 @@
 
 import math
 import random
+import ./comparison { Match }
 import ./distances { Distances }
 import ./results { Candidate }
 
@@ -26,6 +27,17 @@ pub fn Sample.distances(self) -> Distances {
 // Any size that this collection allows.
 pub fn Sample.list_size(self) -> Int { 1 + Int(@size_choice) % (@item_count - 1) }
 
+// A query's distances, on the same levels, to as many of the items as `levels` has numbers for.
+pub fn Sample.query(self, levels: [u8]) -> List<F64> {
+  levels.first_items(@item_count).map(level => F64(Int(level) % @level_count - 2))
+}
+
+// Known matches among this collection's items, from any numbers.
+pub fn Sample.matches(self, pairs: [(u8, u8)]) -> Set<Match> {
+  in_range = pairs.map(((a, b)) => (Int(a) % @item_count, Int(b) % @item_count))
+  matches_of(in_range.filter(((a, b)) => a != b))
+}
+
 // Distances along the streets of a small grid. They often tie, and some items are on the same spot.
 pub fn Sample.on_grid(self) -> Distances {
   var rng = random.new(@seed)
@@ -45,12 +57,6 @@ pub fn star_with_far_points(item_count: Size, near_count: Int) -> Distances {
   Distances.by(item_count, (a, b) => if a != 0 { 2.0 } else if b <= near_count { 1.0 } else { 3.0 })
 }
 
-// The distances from one item to all its partners.
-pub fn row_of(item: Int, distances: Distances) -> List<F64> {
-  others = List.filled_by(distances.item_count(), other => other).filter(other => other != item)
-  others.filter_map(other => distances.get(item, other))
-}
-
 // Two items of each topic, side by side, in a space with enough dimensions to have hubs.
 pub fn noisy_pairs(topic_count: Size, seed: Int) -> Distances {
   var rng = random.new(seed), points = List<List<F64>>()
@@ -66,24 +72,6 @@ pub fn noisy_pairs(topic_count: Size, seed: Int) -> Distances {
     points.size,
     (a, b) => math.sum_of_pairs(points[a], points[b], (x, y) => (x - y) * (x - y)).sqrt(),
   )
-}
-
-// What each list should be if its partners are ordered by `score`, which has no rounding in it.
-// Ties go to the original distance, and then to the item that follows the list's own.
-pub fn lists_by(
-  original: Distances,
-  list_size: Int,
-  score: fn(Int, Int) -> Int,
-) -> List<List<Int>> {
-  items = List.filled_by(original.item_count(), item => item)
-  items.map(owner => {
-    var others = items.filter(item => item != owner and original.get(owner, item) is not none)
-    others.sort_by(item => {
-      (score(owner, item), original.between(owner, item), (item - owner).floor_mod(items.size))
-    })
-
-    copy others[..list_size]
-  })
 }
 
 // Shuffled results of many lengths, whose two directions often differ. Some are empty and some have
@@ -109,24 +97,6 @@ pub fn Sample.results(self) -> List<List<Candidate>> {
 pub fn Sample.size_for(self, distances: Distances) -> Int {
   counts = List.filled_by(@item_count, item => distances.partner_count(item))
   1 + Int(@size_choice) % (counts.min() else panic("a sample has items"))
-}
-
-// The mean of what two different items' results say about their distance, if they say anything.
-pub fn plain_distance(results: [List<Candidate>], a: Int, b: Int) -> F64? {
-  both = results[a].filter(given => given.item == b) + results[b].filter(given => given.item == a)
-  if both.is_empty() { none } else { both.sum(given => given.distance) / F64(both.size) }
-}
-
-// Checks the distances that a correction gives `five_results`, in both directions. `expected` has
-// those of its six known pairs.
-pub fn expect_of_five(corrected: Distances, expected: [F64]) {
-  known = [(0, 1), (0, 2), (0, 3), (0, 4), (1, 2), (3, 4)]
-  for b in 0..5 {
-    for a in 0..b {
-      distance = known.find((a, b)).map(at => expected[at])
-      expect corrected.get(a, b) == distance and corrected.get(b, a) == distance
-    }
-  }
 }
 
 // One search's results, from pairs of an item and a distance.
@@ -180,4 +150,19 @@ pub fn last_found_nothing() -> List<List<Candidate>> {
 // Item 2 has three partners that tie, and it found just one of them.
 pub fn everyone_found_item_2() -> List<List<Candidate>> {
   results_of([[(2, 1.0)], [(2, 1.0)], [(0, 1.0)], [(2, 1.0)]])
+}
+
+// Known matches, from pairs of an item and its partner.
+pub fn matches_of(pairs: [(Int, Int)]) -> Set<Match> {
+  Set.of(pairs.map(((item, partner)) => Match { item, partner }))
+}
+
+// The distances of a query that's an exact copy of `item`.
+pub fn copy_of(item: Int, distances: Distances) -> List<F64> {
+  List.filled_by(distances.item_count(), other => distances.between(item, other))
+}
+
+// The collection that's left when its last item is taken out to be a query.
+pub fn without_last(all: Distances) -> Distances {
+  Distances.by(all.item_count() - 1, (a, b) => all.between(a, b))
 }

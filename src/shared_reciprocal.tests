@@ -1,5 +1,7 @@
 import json
-import ./samples { Sample, everyone_found_item_2, expect_of_five, five_searched, on_line, row_of }
+import ./checks { expect_of_five }
+import ./plain { row_of }
+import ./samples { Sample, everyone_found_item_2, five_searched, on_line, without_last }
 
 fn corrected(original: Distances, neighborhood: Int) -> Distances {
   require 1 <= neighborhood < original.item_count()
@@ -56,7 +58,7 @@ test "a query's distances agree with putting it in the sets" (sample: Sample, si
   all = sample.distances()
   query = sample.item_count - 1
   if query < 2 { return }
-  original = Distances.by(query, (a, b) => all.between(a, b))
+  original = without_last(all)
   size = 1 + Int(size_choice) % (query - 1)
   items = List.filled_by(query, item => item)
   by_distance = items.sorted_by(item => all.between(query, item))
@@ -97,8 +99,7 @@ test "items that a shortlist doesn't reach change none of its distances, however
     circles: model.circles + List.filled_by(loner_count, at => [sample.item_count + at]),
   }
 
-  given = query_levels.first_items(sample.item_count)
-    .map(level => F64(Int(level) % sample.level_count - 2))
+  given = sample.query(query_levels)
   if given.is_empty() { return }
   candidates = List
     .filled_by(given.size, item => Neighbor { item, distance: 0.0, original_distance: given[item] })

@@ -3,9 +3,8 @@
 import hubness { Adjustment, Candidate, Distances, Method, Neighbor, Options }
 import math
 import random
-import ../src/samples { Sample, five_as_matrix, on_line }
-
-fn items_of(ranked: [Neighbor]) -> List<Int> { ranked.map(neighbor => neighbor.item) }
+import ../src/checks { expect_copies_first, items_of, scores }
+import ../src/samples { Sample, copy_of, five_as_matrix, on_line }
 
 // What README.md says to pass for a cosine.
 fn distance_for(cosine: F64) -> F64 { max(2.0 - 2.0 * cosine, 0.0).sqrt() }
@@ -63,11 +62,6 @@ fn search(distances: [F64], count: Int, order: [Int]) -> List<Candidate> {
 
 fn all_items(distances: Distances) -> List<Int> {
   List.filled_by(distances.item_count(), item => item)
-}
-
-// The distances of a query that's an exact copy of `item`.
-fn copy_of(item: Int, distances: Distances) -> List<F64> {
-  all_items(distances).map(other => distances.between(item, other))
 }
 
 // How many results README.md says to ask for, from an index that counts the item itself.
@@ -162,10 +156,6 @@ test "with the results and shortlists that are advised, nothing comes before a c
   }
 }
 
-fn expect_copies_first(ranked: [Neighbor], copy_count: Int) {
-  expect ranked.first_items(copy_count).all(neighbor => neighbor.original_distance == 0.0)
-}
-
 // README.md says to leave out the items that can't be reached.
 fn reachable(distances: [F64?]) -> List<Candidate> {
   var found = List<Candidate>()
@@ -184,8 +174,7 @@ fn scaling_with_a_hub() -> Adjustment {
 
 test "a query that can't reach some items is still corrected for the hub" {
   ranked = scaling_with_a_hub().rerank_shortlist(reachable([3.5, none, none, none, 4.0]))
-  expect ranked.map(neighbor => (neighbor.item, neighbor.distance))
-    == [(4, -7.0 / 16.0), (0, 5.0 / 16.0)]
+  expect scores(ranked) == [(4, -7.0 / 16.0), (0, 5.0 / 16.0)]
 }
 
 test "a huge number for the items that a query can't reach brings the hub back" {

@@ -1,19 +1,15 @@
 // Preferring a method, as a user does it.
 
 import hubness { Distances, Match, Method, Options, Outcome, Report }
+import ../src/checks { outcomes, scores }
 import ../src/samples {
-  Sample, five_as_matrix, five_searched, last_found_nothing, on_line, shortlist_for_five,
+  Sample, five_as_matrix, five_searched, last_found_nothing, matches_of, on_line,
+  shortlist_for_five,
 }
 
 fn preferring(preferred_method: Method?, margin: Int) -> Options {
   Options { list_size: 1, preferred_method, margin }
 }
-
-fn matches_of(pairs: [(Int, Int)]) -> Set<Match> {
-  Set.of(pairs.map(((item, partner)) => Match { item, partner }))
-}
-
-fn outcomes(report: Report) -> List<Outcome> { [report.original] + report.corrections }
 
 // The method that's recommended, and the one that was passed over.
 fn choice(report: Report) -> (Method?, Method?) {
@@ -28,8 +24,7 @@ test "a preferred method that finds as many matches is the best, though its surp
 
   shortlist = shortlist_for_five()
   ranked = report.best().adjustment.rerank_shortlist(shortlist)
-  expect ranked.map(neighbor => (neighbor.item, neighbor.distance))
-    == [(4, -1.0 / 16.0), (0, 7.0 / 16.0), (3, 17.0 / 16.0)]
+  expect scores(ranked) == [(4, -1.0 / 16.0), (0, 7.0 / 16.0), (3, 17.0 / 16.0)]
 }
 
 fn choice_with_two_matches(preferred: Method?, margin: Int) -> (Method?, Method?) {
@@ -87,15 +82,13 @@ test "a preference changes only the choice, and only for a method that helps and
   is_searched: Bool,
   pairs: List<(u8, u8)>,
 ) {
-  count = sample.item_count
   distances = if is_searched {
     Distances.from_results(sample.results())
   } else {
     sample.distances()
   }
 
-  matches =
-    matches_of(pairs.map(((a, b)) => (Int(a) % count, Int(b) % count)).filter(((a, b)) => a != b))
+  matches = sample.matches(pairs)
   options = Options { list_size: sample.size_for(distances) }
   plain = hubness.analyze(distances, options, matches)
   usual = plain.best()
@@ -139,9 +132,7 @@ test "a wrong size is named before a negative margin, and a wrong match after it
     list_size: 3,
   }) fails :too_few_partners(1, 2, 3)
 
-  expect hubness.analyze(five_searched(), options, Set.of([
-    Match { item: 1, partner: 1 },
-  ])) fails :bad_margin(-1)
+  expect hubness.analyze(five_searched(), options, matches_of([(1, 1)])) fails :bad_margin(-1)
 }
 
 test "applying one correction ignores a preference" {

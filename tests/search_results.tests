@@ -2,8 +2,10 @@
 
 import hubness { Candidate, Distances, Match, Method, Options, Outcome, Report }
 import random
+import ../src/checks { outcomes }
+import ../src/plain { plain_distance }
 import ../src/samples {
-  Sample, everyone_found_item_2, five_rows, five_searched, last_found_nothing, plain_distance,
+  Sample, everyone_found_item_2, five_rows, five_searched, last_found_nothing, matches_of,
   query_for_five, results_of, shortlist_for_five,
 }
 
@@ -13,10 +15,8 @@ fn summary(outcome: Outcome) -> Text {
     + "surplus {imbalance.surplus}, found {outcome.matches_found}"
 }
 
-fn outcomes(report: Report) -> List<Outcome> { [report.original] + report.corrections }
-
 test "five items' results are measured, corrected and compared" {
-  matches = Set.of([Match { item: 4, partner: 3 }, Match { item: 1, partner: 3 }])
+  matches = matches_of([(4, 3), (1, 3)])
   report = hubness.analyze(five_searched(), Options { list_size: 1 }, matches)
   expect report.matches_out_of_reach == 1
   expect report.recommended()?.method == :mutual_proximity
@@ -34,7 +34,7 @@ test "the README's example" {
   corrected = hubness.correct(distances, :mutual_proximity, options).distances
   expect corrected.get(3, 4) == 0.4375 and corrected.get(1, 3) is none
 
-  matches = Set.of([Match { item: 4, partner: 3 }, Match { item: 1, partner: 3 }])
+  matches = matches_of([(4, 3), (1, 3)])
   shortlist = shortlist_for_five()
   ranked =
     hubness.analyze(distances, options, matches).best().adjustment.rerank_shortlist(shortlist)
@@ -84,7 +84,7 @@ test "every call refuses an item with too few partners, and a match that's refus
   }
 
   (item, partner) = each((1, 1), (-1, 0), (0, 5))
-  matches = Set.of([Match { item, partner }])
+  matches = matches_of([(item, partner)])
   expect hubness.analyze(five, Options { list_size: 1 }, matches) fails :bad_match(item, partner)
 }
 
@@ -100,7 +100,7 @@ test "results that hold every pair give the matrix's answers" {
   matrix = Distances.from_rows(rows)
   searched = Distances.from_results(results)
   options = Options { list_size: 1 }
-  matches = Set.of([Match { item: 4, partner: 3 }])
+  matches = matches_of([(4, 3)])
   report = hubness.analyze(searched, options, matches)
   expect report == hubness.analyze(matrix, options, matches)
   expect report.matches_out_of_reach == 0

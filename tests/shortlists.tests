@@ -3,11 +3,12 @@
 import bytes
 import hubness { Adjustment, Candidate, Distances, Options, Report }
 import json
+import ../src/checks { outcomes, scores }
 import ../src/samples { Sample, candidates_of, five_searched, on_line }
 
 // The original outcome's neighborhood is first, and then each method's. Saving mustn't change them.
 fn expect_neighborhoods(report: Report, expected: [Int?]) {
-  for at, outcome in [report.original] + report.corrections {
+  for at, outcome in outcomes(report) {
     adjustment = outcome.adjustment
     from_json = json.decode<Adjustment>(json.encode(adjustment))
     from_bytes = bytes.try_decode<Adjustment>(bytes.encode(adjustment)) else panic("unreadable")
@@ -43,11 +44,8 @@ test "a shortlist that's no longer than the neighborhood is accepted, but can pu
   distances = on_line([3.0, 10.0, 11.0, 19.0])
   adjustment = hubness.correct(distances, :shared_reciprocal, Options { list_size: 1 }).adjustment
   shortlist = candidates_of([(1, 0.0), (2, 1.0), (0, 7.0)])
-  expect adjustment.rerank_shortlist(shortlist).map(neighbor => (neighbor.item, neighbor.distance))
-    == [(1, 0.0), (2, 0.25), (0, 0.25)]
-  expect adjustment.rerank_shortlist(shortlist[..2])
-      .map(neighbor => (neighbor.item, neighbor.distance))
-    == [(2, 0.0), (1, 0.25)]
+  expect scores(adjustment.rerank_shortlist(shortlist)) == [(1, 0.0), (2, 0.25), (0, 0.25)]
+  expect scores(adjustment.rerank_shortlist(shortlist[..2])) == [(2, 0.0), (1, 0.25)]
 }
 
 // Item 0 is everyone's partner, and the others also have the two that follow them.
@@ -64,7 +62,7 @@ test "by every method, a shortlist's work doesn't go by the number of items" {
   item_count = 500_000
   results = List.filled_by(item_count, owner => results_with_a_hub(owner, item_count))
   report = hubness.analyze(Distances.from_results(results), Options { list_size: 1 })
-  for outcome in [report.original] + report.corrections {
+  for outcome in outcomes(report) {
     for owner, found in results {
       shortlist = found[..1 + owner % 3]
       expect outcome.adjustment.rerank_shortlist(shortlist).size == shortlist.size
