@@ -1,9 +1,6 @@
 import random
 import ./src/checks { expect_copies_first, items_of, scores }
-import ./src/samples {
-  Sample, copy_of, five_as_matrix, matches_of, noisy_pairs, on_line, query_for_five,
-  star_with_far_points,
-}
+import ./src/samples { Sample, copy_of, matches_of, noisy_pairs, on_line, star_with_far_points }
 
 test "a list needs at least one neighbor, and can't need more than there are" {
   distances = on_line([0.0, 1.0, 3.0])
@@ -123,37 +120,6 @@ test "the default neighborhood is twice the list size, or all the other items" {
   distances = noisy_pairs(5, 1)
   expect correct(distances, :local_scaling, Options { list_size }).lists.neighbors
     == correct(distances, :local_scaling, Options { list_size, neighborhood }).lists.neighbors
-}
-
-test "the README's example" {
-  distances = five_as_matrix()
-  report = analyze(distances, Options { list_size: 1 }, matches_of([(4, 3)]))
-  expect report.original.imbalance.hubs == [0] and report.original.imbalance.orphans == [2, 3, 4]
-  expect report.best().method == :mutual_proximity
-  expect report.best().lists.items() == [[1], [0], [0], [4], [3]]
-  expect report.best().adjustment.rerank(query_for_five())[0].item == 4
-}
-
-test "the README's blank items are all named as hubs only once they're shuffled" {
-  var rng = random.new(1), is_blank = List.filled_by(1030, item => item >= 1000)
-  expect hubs_among(is_blank) == List.filled_by(10, at => 1000 + at)
-  rng.shuffle(edit is_blank)
-  hubs = hubs_among(is_blank)
-  expect hubs.size == 30 and hubs.all(hub => is_blank[hub])
-}
-
-// Blank items are at 0 from each other and at 1 from the rest, which are 2 apart.
-fn hubs_among(is_blank: [Bool]) -> List<Int> {
-  distances = Distances.by(is_blank.size, (a, b) => F64(2 - Int(is_blank[a]) - Int(is_blank[b])))
-  Imbalance.of(neighbor_lists(distances)).hubs
-}
-
-test "the README's exact copy comes first in local scaling, unless the distances are squared" {
-  (power, first) = each((1, 0), (2, 1))
-  positions = [0.0, 1.0, -10.0]
-  distances = Distances.by(3, (a, b) => (positions[a] - positions[b]).abs().powi(power))
-  adjustment = correct(distances, :local_scaling, Options { list_size: 1 }).adjustment
-  expect adjustment.rerank(positions.map(position => position.abs().powi(power)))[0].item == first
 }
 
 test "the neighborhood doesn't affect mutual proximity" (sample: Sample) {

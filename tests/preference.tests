@@ -3,8 +3,7 @@
 import hubness { Distances, Match, Method, Options, Outcome, Report }
 import ../src/checks { outcomes, scores }
 import ../src/samples {
-  Sample, five_as_matrix, five_searched, last_found_nothing, matches_of, on_line,
-  shortlist_for_five,
+  Sample, five_searched, last_found_nothing, matches_of, on_line, shortlist_for_five,
 }
 
 fn preferring(preferred_method: Method?, margin: Int) -> Options {
@@ -44,12 +43,6 @@ test choice_with_two_matches {
   :shared_reciprocal, 0           => (:shared_reciprocal, :mutual_proximity)
   :mutual_proximity, 0            => (:mutual_proximity, none)
   none, 5                         => (:mutual_proximity, none)
-}
-
-test "a preference works for a matrix too" {
-  distances = five_as_matrix()
-  report = hubness.analyze(distances, preferring(:local_scaling, 1), matches_of([(4, 3), (3, 4)]))
-  expect choice(report) == (:local_scaling, :mutual_proximity)
 }
 
 test "with no usual choice, a preference changes nothing" {

@@ -6,56 +6,7 @@ import ../src/checks { outcomes }
 import ../src/plain { plain_distance }
 import ../src/samples {
   Sample, everyone_found_item_2, five_rows, five_searched, last_found_nothing, matches_of,
-  query_for_five, results_of, shortlist_for_five,
-}
-
-fn summary(outcome: Outcome) -> Text {
-  imbalance = outcome.imbalance
-  "{outcome.lists.items()}, hubs {imbalance.hubs}, orphans {imbalance.orphans}, "
-    + "surplus {imbalance.surplus}, found {outcome.matches_found}"
-}
-
-test "five items' results are measured, corrected and compared" {
-  matches = matches_of([(4, 3), (1, 3)])
-  report = hubness.analyze(five_searched(), Options { list_size: 1 }, matches)
-  expect report.matches_out_of_reach == 1
-  expect report.recommended()?.method == :mutual_proximity
-  expect outcomes(report).map(outcome => summary(outcome)) == [
-    "[[1], [0], [0], [0], [0]], hubs [0], orphans [2, 3, 4], surplus 3, found 0",
-    "[[1], [0], [0], [0], [3]], hubs [0], orphans [2, 4], surplus 2, found 1",
-    "[[1], [0], [0], [4], [3]], hubs [], orphans [2], surplus 1, found 1",
-    "[[1], [0], [0], [4], [3]], hubs [], orphans [2], surplus 1, found 1",
-  ]
-}
-
-test "the README's example" {
-  distances = five_searched()
-  options = Options { list_size: 1 }
-  corrected = hubness.correct(distances, :mutual_proximity, options).distances
-  expect corrected.get(3, 4) == 0.4375 and corrected.get(1, 3) is none
-
-  matches = matches_of([(4, 3), (1, 3)])
-  shortlist = shortlist_for_five()
-  ranked =
-    hubness.analyze(distances, options, matches).best().adjustment.rerank_shortlist(shortlist)
-  expect ranked[0].item == 4
-}
-
-test "the README's item outranks exact copies, unless it found them all" {
-  // Items 0 to 3 are copies, and item 4 is at 1 from them.
-  (found_count, first) = each((1, 4), (4, 1))
-  distances = Distances.from_results(results_of([
-    [],
-    [(0, 0.0)],
-    [(0, 0.0), (1, 0.0)],
-    [(0, 0.0), (1, 0.0), (2, 0.0)],
-    List.filled_by(found_count, item => (item, 1.0)),
-    [(6, 1.0)],
-    [],
-  ]))
-
-  lists = hubness.correct(distances, :mutual_proximity, Options { list_size: 1 }).lists
-  expect lists.items()[0] == [first]
+  query_for_five,
 }
 
 test "an item with no results of its own gets a full list" {

@@ -3,8 +3,8 @@
 import bytes
 import hubness { Adjustment, Candidate, Distances, Options, Report }
 import json
-import ../src/checks { outcomes, scores }
-import ../src/samples { Sample, candidates_of, five_searched, on_line }
+import ../src/checks { outcomes }
+import ../src/samples { Sample, five_searched, on_line }
 
 // The original outcome's neighborhood is first, and then each method's. Saving mustn't change them.
 fn expect_neighborhoods(report: Report, expected: [Int?]) {
@@ -38,14 +38,6 @@ test "fitting again with the neighborhood that's told gives the same adjustment"
     told = Options { list_size: 1, neighborhood: outcome.adjustment.neighborhood() }
     expect hubness.correct(distances, method, told).adjustment == outcome.adjustment
   }
-}
-
-test "a shortlist that's no longer than the neighborhood is accepted, but can put a copy second" {
-  distances = on_line([3.0, 10.0, 11.0, 19.0])
-  adjustment = hubness.correct(distances, :shared_reciprocal, Options { list_size: 1 }).adjustment
-  shortlist = candidates_of([(1, 0.0), (2, 1.0), (0, 7.0)])
-  expect scores(adjustment.rerank_shortlist(shortlist)) == [(1, 0.0), (2, 0.25), (0, 0.25)]
-  expect scores(adjustment.rerank_shortlist(shortlist[..2])) == [(2, 0.0), (1, 0.25)]
 }
 
 // Item 0 is everyone's partner, and the others also have the two that follow them.

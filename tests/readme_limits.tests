@@ -1,10 +1,32 @@
-// Does as README.md advises, and expects what it promises. Where it gives a limit, shows that too.
+// Shows README.md's limits, and that following its advice gives what it promises.
 
-import hubness { Adjustment, Candidate, Distances, Method, Neighbor, Options }
+import hubness { Adjustment, Candidate, Distances, Imbalance, Method, Neighbor, Options }
 import math
 import random
 import ../src/checks { expect_copies_first, items_of, scores }
-import ../src/samples { Sample, copy_of, five_as_matrix, on_line }
+import ../src/samples { Sample, candidates_of, copy_of, five_as_matrix, on_line, results_of }
+
+test "blank items are all named as hubs only once they're shuffled" {
+  var rng = random.new(1), is_blank = List.filled_by(1030, item => item >= 1000)
+  expect hubs_among(is_blank) == List.filled_by(10, at => 1000 + at)
+  rng.shuffle(edit is_blank)
+  hubs = hubs_among(is_blank)
+  expect hubs.size == 30 and hubs.all(hub => is_blank[hub])
+}
+
+// Blank items are at 0 from each other and at 1 from the rest, which are 2 apart.
+fn hubs_among(is_blank: [Bool]) -> List<Int> {
+  distances = Distances.by(is_blank.size, (a, b) => F64(2 - Int(is_blank[a]) - Int(is_blank[b])))
+  Imbalance.of(hubness.neighbor_lists(distances)).hubs
+}
+
+test "an exact copy comes first in local scaling, unless the distances are squared" {
+  (power, first) = each((1, 0), (2, 1))
+  positions = [0.0, 1.0, -10.0]
+  distances = Distances.by(3, (a, b) => (positions[a] - positions[b]).abs().powi(power))
+  adjustment = hubness.correct(distances, :local_scaling, Options { list_size: 1 }).adjustment
+  expect adjustment.rerank(positions.map(position => position.abs().powi(power)))[0].item == first
+}
 
 // What README.md says to pass for a cosine.
 fn distance_for(cosine: F64) -> F64 { max(2.0 - 2.0 * cosine, 0.0).sqrt() }
@@ -70,6 +92,23 @@ fn results_to_fetch(neighborhood: Int, most_copies: Int) -> Int {
   max(neighborhood, most_copies) + 2
 }
 
+test "an item outranks exact copies, unless it found them all" {
+  // Items 0 to 3 are copies, and item 4 is at 1 from them.
+  (found_count, first) = each((1, 4), (4, 1))
+  distances = Distances.from_results(results_of([
+    [],
+    [(0, 0.0)],
+    [(0, 0.0), (1, 0.0)],
+    [(0, 0.0), (1, 0.0), (2, 0.0)],
+    List.filled_by(found_count, item => (item, 1.0)),
+    [(6, 1.0)],
+    [],
+  ]))
+
+  lists = hubness.correct(distances, :mutual_proximity, Options { list_size: 1 }).lists
+  expect lists.items()[0] == [first]
+}
+
 // Items 2 and 5 are twins, and the neighborhood is 4.
 fn list_of_twin(result_count: Int) -> List<Int> {
   all = on_line([2.0, 18.0, 11.0, 23.0, 23.0, 11.0, 20.0, 7.0])
@@ -114,6 +153,14 @@ test "an index that misses one near pair can put a copy second, though it return
 
 // How long README.md says that a shortlist has to be.
 fn shortlist_size(adjustment: Adjustment) -> Int { (adjustment.neighborhood() else 0) + 2 }
+
+test "a shortlist that's no longer than the neighborhood is accepted, but can put a copy second" {
+  distances = on_line([3.0, 10.0, 11.0, 19.0])
+  adjustment = hubness.correct(distances, :shared_reciprocal, Options { list_size: 1 }).adjustment
+  shortlist = candidates_of([(1, 0.0), (2, 1.0), (0, 7.0)])
+  expect scores(adjustment.rerank_shortlist(shortlist)) == [(1, 0.0), (2, 0.25), (0, 0.25)]
+  expect scores(adjustment.rerank_shortlist(shortlist[..2])) == [(2, 0.0), (1, 0.25)]
+}
 
 test "a shortlist that's just one longer than the neighborhood can put a copy second, in a tie" {
   // Items 2 and 3 tie for the query's third place.
