@@ -1,9 +1,12 @@
-// Collections for the tests.
+// Collections, queries and known matches for the tests.
 
 import math
 import random
+import ./adjustment { Adjustment }
 import ./comparison { Match }
+import ./correction { Method }
 import ./distances { Distances }
+import ./options { Options }
 import ./results { Candidate }
 
 // Points on a line.
@@ -165,4 +168,8 @@ pub fn copy_of(item: Int, distances: Distances) -> List<F64> {
 // The collection that's left when its last item is taken out to be a query.
 pub fn without_last(all: Distances) -> Distances {
   Distances.by(all.item_count() - 1, (a, b) => all.between(a, b))
+}
+
+pub fn fitted(method: Method, distances: Distances, neighborhood: Int) -> Adjustment {
+  correction.apply(method, distances, Options { list_size: 1, neighborhood }).adjustment
 }

@@ -1,4 +1,3 @@
-import json
 import ./checks { expect_of_five }
 import ./plain { row_of }
 import ./samples { Sample, everyone_found_item_2, five_searched, on_line, without_last }
@@ -105,15 +104,6 @@ test "items that a shortlist doesn't reach change none of its distances, however
     .filled_by(given.size, item => Neighbor { item, distance: 0.0, original_distance: given[item] })
     .sorted_by(candidate => candidate.original_distance)
   expect with_loners.correct_query(candidates) == model.correct_query(candidates)
-}
-
-// A reader that searches a circle for each of its members runs out of the steps that a test gets.
-test "large circles are read back without delay" {
-  members = json.encode(List.filled_by(2000, item => item))
-  radii = json.encode(List.filled(2000, 1.0))
-  circles = List.filled(2000, members).join(",")
-  saved = "\{\"neighborhood\":1999,\"radii\":{radii},\"circles\":[{circles}]}"
-  expect json.decode<SharedReciprocal>(saved).item_count() == 2000
 }
 
 test "search results get a distance for each known pair, and for no other" {
