@@ -1,5 +1,5 @@
 import random
-import ./src/checks { expect_copies_first, items_of, scores }
+import ./src/checks { expect_copies_first }
 import ./src/samples { Sample, copy_of, matches_of, noisy_pairs, on_line, star_with_far_points }
 
 test "a list needs at least one neighbor, and can't need more than there are" {
@@ -120,51 +120,6 @@ test "the default neighborhood is twice the list size, or all the other items" {
   distances = noisy_pairs(5, 1)
   expect correct(distances, :local_scaling, Options { list_size }).lists.neighbors
     == correct(distances, :local_scaling, Options { list_size, neighborhood }).lists.neighbors
-}
-
-test "the neighborhood doesn't affect mutual proximity" (sample: Sample) {
-  distances = sample.distances()
-  expect correct(distances, :mutual_proximity, Options {
-    list_size: 1,
-    neighborhood: sample.list_size(),
-  }).distances
-    == correct(distances, :mutual_proximity, Options { list_size: 1, neighborhood: 1 }).distances
-}
-
-test "local scaling keeps a tie in a report, and for a query" {
-  options = Options { list_size: 1, neighborhood: 3 }
-  outcome = analyze(on_line([0.0, 3.0, 5.0, 8.0]), options).corrections[0]
-  expect outcome.lists.items() == [[1], [2], [1], [2]]
-
-  // Items 0 and 1 have spacings of 16/3 and 10/3, so a query that's 1 nearer to item 1 ties them.
-  ranked = outcome.adjustment.rerank([2.0, 1.0, 3.0, 6.0])
-  expect items_of(ranked) == [1, 0, 2, 3]
-  expect ranked[0].distance == ranked[1].distance
-}
-
-test "a copy of an item finds it, when the item's two neighbors tie" {
-  options = Options { list_size: 1, neighborhood: 1 }
-  corrected = correct(on_line([2.0, 3.0, 4.0]), :shared_reciprocal, options)
-  expect corrected.adjustment.rerank([1.0, 0.0, 1.0])[0].item == 1
-}
-
-test "a query that's slightly nearer than a tie joins the neighborhood that left the tie out" {
-  // Item 1 has no room for both of the others, which are at 1 from it.
-  options = Options { list_size: 1, neighborhood: 1 }
-  adjustment = correct(on_line([0.0, 1.0, 2.0]), :shared_reciprocal, options).adjustment
-  to_item_1 = each(0.9999, 1.0.nextafter(0.0))
-  nearer = adjustment.rerank([1.9999, to_item_1, 0.0001])
-  expect scores(nearer) == [(2, 1.0 - 2.0 / 3.0), (1, 1.0 - 2.0 / 3.0), (0, 1.0)]
-
-  tied = adjustment.rerank([2.0, 1.0, 0.0])
-  expect scores(tied) == [(2, 0.0), (1, 1.0), (0, 1.0)]
-}
-
-test "twins list each other, when a neighborhood has room for just one of them" {
-  // The three nearest to item 2 are items 3 and 4, and either twin.
-  options = Options { list_size: 1, neighborhood: 3 }
-  corrected = correct(on_line([0.0, 0.0, 4.0, 5.0, 7.0]), :shared_reciprocal, options)
-  expect corrected.lists.items()[..2] == [[1], [0]]
 }
 
 test "numbering the items another way changes no corrected distance" (

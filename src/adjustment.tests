@@ -1,34 +1,11 @@
-import ./correction { Method }
-import ./options { Options }
-import ./checks { items_of, scores }
+// What every method's adjustment does. Each formula for a query is tested with its method.
+
+import bytes
+import hubness { Distances, Method, Options, Report }
+import json
+import ./checks { items_of, outcomes }
 import ./plain { row_of }
-import ./samples { Sample, copy_of, fitted, noisy_pairs, on_line, without_last }
-
-test "local scaling judges a query by its own spacing and each item's" {
-  // The items' spacings are 2, 1.5, 2.5 and 5. The query is at 4.75, so its spacing is 2.
-  ranked = fitted(:local_scaling, on_line([0.0, 1.0, 3.0, 7.0]), 2).rerank([4.75, 3.75, 1.75, 2.25])
-  expect scores(ranked) == [(3, -0.625), (2, -0.25), (1, 1.0), (0, 1.375)]
-  expect ranked[0].original_distance == 2.25
-}
-
-test "a query shares in the circles of its reciprocal neighbors" {
-  // The circles are {0, 1}, {0, 1, 2}, {1, 2, 3}, {2, 3} and {4}. The query is at 12, and items 3
-  // and 4 accept it, but item 2 doesn't.
-  adjustment = fitted(:shared_reciprocal, on_line([0.0, 3.0, 5.0, 9.0, 20.0]), 2)
-  expect scores(adjustment.rerank([12.0, 9.0, 7.0, 3.0, 8.0]))
-    == [(4, 1.0 - 2.0 / 3.0), (3, 0.5), (2, 0.8), (1, 1.0), (0, 1.0)]
-}
-
-test "mutual proximity gives a query what it would get in the collection" (sample: Sample) {
-  query = sample.item_count - 1
-  if query < 2 { return }
-  all = sample.distances()
-  joined = correction.apply(:mutual_proximity, all, Options { list_size: 1 }).distances
-  adjustment = fitted(:mutual_proximity, without_last(all), 1)
-  for neighbor in adjustment.rerank(row_of(query, all)) {
-    expect neighbor.distance == joined.between(query, neighbor.item)
-  }
-}
+import ./samples { Sample, copy_of, fitted, five_searched, noisy_pairs, on_line, without_last }
 
 test "a copy of an item finds that item first" (seed: u8) {
   distances = noisy_pairs(6, seed)
@@ -43,12 +20,6 @@ test "a copy of an item finds that item first" (seed: u8) {
 test "a query that ties with everything gets every item, in order" {
   ranked = fitted(each(Method.all), on_line([1.0, 1.0, 1.0, 1.0]), 2).rerank([5.0, 5.0, 5.0, 5.0])
   expect items_of(ranked) == [0, 1, 2, 3]
-}
-
-test "a query needs a finite distance to each item" {
-  adjustment = fitted(each(Method.all), on_line([0.0, 1.0, 3.0]), 1)
-  expect adjustment.rerank([1.0, 2.0]) fails :wrong_query_size(2, 3)
-  expect adjustment.rerank([1.0, F64.nan(), 2.0]) fails :query_not_finite(1)
 }
 
 test "a shortlist of the nearest items gets the full query's distances" (seed: u8) {
@@ -92,33 +63,64 @@ test "a shortlist may be smaller than the neighborhood, or empty" {
   expect items_of(adjustment.rerank_shortlist([Candidate { item: 2, distance: 1.0 }])) == [2]
 }
 
-test "a shortlist names items of the collection, once each" {
-  adjustment = fitted(:local_scaling, on_line([0.0, 1.0, 3.0]), 1)
-  first = Candidate { item: 1, distance: 1.0 }
-  expect adjustment.rerank_shortlist([first, first]) fails :repeated_candidate(1)
-  item = each(-1, 3)
-  expect adjustment.rerank_shortlist([
-    first,
-    Candidate { item, distance: 1.0 },
-  ]) fails :unknown_candidate(item)
-}
-
 test "the order of a shortlist doesn't settle its ties" {
   adjustment = fitted(each(Method.all), on_line([1.0, 1.0, 1.0, 1.0]), 1)
   shortlist = List.filled_by(4, item => Candidate { item, distance: 0.0 })
   expect adjustment.rerank_shortlist(shortlist.reversed()) == adjustment.rerank_shortlist(shortlist)
 }
 
-test "local scaling gives a query the formula's distances" (sample: Sample, size_choice: u8) {
-  all = sample.distances()
-  count = sample.item_count - 1
-  if count < 2 { return }
-  original = without_last(all)
-  size = 1 + Int(size_choice) % (count - 1)
-  query = row_of(count, all)
-  for neighbor in fitted(:local_scaling, original, size).rerank(query) {
-    totals = query.sorted()[..size].sum() + row_of(neighbor.item, original).sorted()[..size].sum()
-    csls = 2.0 * query[neighbor.item] - totals / F64(size)
-    expect (neighbor.distance - csls / 4.0).abs() < 1e-9
+// The original outcome's neighborhood is first, and then each method's. Saving mustn't change them.
+fn expect_neighborhoods(report: Report, expected: [Int?]) {
+  for at, outcome in outcomes(report) {
+    adjustment = outcome.adjustment
+    from_json = json.decode<Adjustment>(json.encode(adjustment))
+    from_bytes = bytes.try_decode<Adjustment>(bytes.encode(adjustment)) else panic("unreadable")
+    for asked in [adjustment, from_json, from_bytes] { expect asked.neighborhood() == expected[at] }
+  }
+}
+
+test "an adjustment tells the neighborhood that it was fitted with, if it uses one" {
+  distances = on_line([3.0, 10.0, 11.0, 19.0])
+  by_default = hubness.analyze(distances, Options { list_size: 1 })
+  expect_neighborhoods(by_default, [none, 2, none, 2])
+
+  chosen = hubness.analyze(distances, Options { list_size: 1, neighborhood: 3 })
+  expect_neighborhoods(chosen, [none, 3, none, 3])
+}
+
+test "a default neighborhood is told as it was cut down to fit the search results" {
+  report = hubness.analyze(five_searched(), Options { list_size: 2 })
+  expect_neighborhoods(report, [none, 2, none, 2])
+}
+
+test "fitting again with the neighborhood that's told gives the same adjustment" (sample: Sample) {
+  distances = Distances.from_results(sample.results())
+  options = Options { list_size: sample.size_for(distances) }
+  for outcome in hubness.analyze(distances, options).corrections {
+    method = outcome.method else panic("a correction has a method")
+    told = Options { list_size: 1, neighborhood: outcome.adjustment.neighborhood() }
+    expect hubness.correct(distances, method, told).adjustment == outcome.adjustment
+  }
+}
+
+// Item 0 is everyone's partner, and the others also have the two that follow them.
+fn results_with_a_hub(owner: Int, item_count: Size) -> List<Candidate> {
+  List.filled_by(3, at => Candidate {
+    item: if at == 0 { 0 } else { 1 + (owner + at - 1) % (item_count - 1) },
+    distance: F64(at + 1),
+  })
+}
+
+// A test's limit on its steps allows work for each of these candidates. It doesn't allow each query
+// to go over all the items, or all the hub's partners, even just to clear a table.
+test "by every method, a shortlist's work doesn't go by the number of items" {
+  item_count = 500_000
+  results = List.filled_by(item_count, owner => results_with_a_hub(owner, item_count))
+  report = hubness.analyze(Distances.from_results(results), Options { list_size: 1 })
+  for outcome in outcomes(report) {
+    for owner, found in results {
+      shortlist = found[..1 + owner % 3]
+      expect outcome.adjustment.rerank_shortlist(shortlist).size == shortlist.size
+    }
   }
 }

@@ -1,7 +1,8 @@
+import hubness { Options }
 import ./lists { find_lists }
-import ./checks { expect_of_five }
+import ./checks { expect_of_five, items_of, scores }
 import ./plain { lists_by, row_of }
-import ./samples { Sample, five_searched, last_found_nothing, on_line }
+import ./samples { Sample, fitted, five_searched, last_found_nothing, on_line, without_last }
 
 fn corrected(original: Distances, neighborhood: Int) -> Distances {
   require 1 <= neighborhood < original.item_count()
@@ -75,6 +76,38 @@ test "the lists are those that exact arithmetic gives" (sample: Sample, units: U
     sample.item_count - 1,
     (a, b) => exact_score(plain.between(a, b), b, plain, size),
   )
+}
+
+test "a query is judged by its own spacing and each item's" {
+  // The items' spacings are 2, 1.5, 2.5 and 5. The query is at 4.75, so its spacing is 2.
+  ranked = fitted(:local_scaling, on_line([0.0, 1.0, 3.0, 7.0]), 2).rerank([4.75, 3.75, 1.75, 2.25])
+  expect scores(ranked) == [(3, -0.625), (2, -0.25), (1, 1.0), (0, 1.375)]
+  expect ranked[0].original_distance == 2.25
+}
+
+test "a query gets the formula's distances" (sample: Sample, size_choice: u8) {
+  all = sample.distances()
+  count = sample.item_count - 1
+  if count < 2 { return }
+  original = without_last(all)
+  size = 1 + Int(size_choice) % (count - 1)
+  query = row_of(count, all)
+  for neighbor in fitted(:local_scaling, original, size).rerank(query) {
+    totals = query.sorted()[..size].sum() + row_of(neighbor.item, original).sorted()[..size].sum()
+    csls = 2.0 * query[neighbor.item] - totals / F64(size)
+    expect (neighbor.distance - csls / 4.0).abs() < 1e-9
+  }
+}
+
+test "a tie is kept in a report, and for a query" {
+  options = Options { list_size: 1, neighborhood: 3 }
+  outcome = hubness.analyze(on_line([0.0, 3.0, 5.0, 8.0]), options).corrections[0]
+  expect outcome.lists.items() == [[1], [2], [1], [2]]
+
+  // Items 0 and 1 have spacings of 16/3 and 10/3, so a query that's 1 nearer to item 1 ties them.
+  ranked = outcome.adjustment.rerank([2.0, 1.0, 3.0, 6.0])
+  expect items_of(ranked) == [1, 0, 2, 3]
+  expect ranked[0].distance == ranked[1].distance
 }
 
 test "a query's distances compare as they do in exact arithmetic" (

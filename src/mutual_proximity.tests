@@ -1,7 +1,8 @@
+import hubness { Options }
 import ./lists { find_lists }
 import ./checks { expect_of_five }
 import ./plain { lists_by, row_of }
-import ./samples { Sample, everyone_found_item_2, five_searched, on_line }
+import ./samples { Sample, everyone_found_item_2, fitted, five_searched, on_line, without_last }
 
 fn corrected(original: Distances) -> Distances {
   require original.item_count() >= 2
@@ -72,4 +73,27 @@ test "partners that tie don't count as farther, whichever of them gave their pai
 
 test "with every pair known, going pair by pair gives the same distances" (sample: Sample) {
   expect partly_corrected(sample.distances()) == corrected(sample.distances())
+}
+
+test "the neighborhood has no effect" (sample: Sample) {
+  distances = sample.distances()
+  expect hubness.correct(distances, :mutual_proximity, Options {
+    list_size: 1,
+    neighborhood: sample.list_size(),
+  }).distances
+    == hubness.correct(distances, :mutual_proximity, Options {
+      list_size: 1,
+      neighborhood: 1,
+    }).distances
+}
+
+test "a query gets what it would get in the collection" (sample: Sample) {
+  query = sample.item_count - 1
+  if query < 2 { return }
+  all = sample.distances()
+  joined = hubness.correct(all, :mutual_proximity, Options { list_size: 1 }).distances
+  adjustment = fitted(:mutual_proximity, without_last(all), 1)
+  for neighbor in adjustment.rerank(row_of(query, all)) {
+    expect neighbor.distance == joined.between(query, neighbor.item)
+  }
 }

@@ -1,6 +1,7 @@
-import ./checks { expect_of_five }
+import hubness { Options }
+import ./checks { expect_of_five, scores }
 import ./plain { row_of }
-import ./samples { Sample, everyone_found_item_2, five_searched, on_line, without_last }
+import ./samples { Sample, everyone_found_item_2, fitted, five_searched, on_line, without_last }
 
 fn corrected(original: Distances, neighborhood: Int) -> Distances {
   require 1 <= neighborhood < original.item_count()
@@ -38,6 +39,13 @@ test "a tie that doesn't fit in a neighborhood is left out of it" {
   expect SharedReciprocal.fit(original, 2).circles.all(circle => circle.size == 3)
 }
 
+test "twins list each other, when a neighborhood has room for just one of them" {
+  // The three nearest to item 2 are items 3 and 4, and either twin.
+  options = Options { list_size: 1, neighborhood: 3 }
+  corrected = hubness.correct(on_line([0.0, 0.0, 4.0, 5.0, 7.0]), :shared_reciprocal, options)
+  expect corrected.lists.items()[..2] == [[1], [0]]
+}
+
 test "it agrees with intersecting the sets" (sample: Sample) {
   original = sample.distances()
   items = List.filled_by(sample.item_count, item => item)
@@ -50,6 +58,32 @@ test "it agrees with intersecting the sets" (sample: Sample) {
       expect distances.between(a, b) == 1.0 - likeness
     }
   }
+}
+
+test "a query shares in the circles of its reciprocal neighbors" {
+  // The circles are {0, 1}, {0, 1, 2}, {1, 2, 3}, {2, 3} and {4}. The query is at 12, and items 3
+  // and 4 accept it, but item 2 doesn't.
+  adjustment = fitted(:shared_reciprocal, on_line([0.0, 3.0, 5.0, 9.0, 20.0]), 2)
+  expect scores(adjustment.rerank([12.0, 9.0, 7.0, 3.0, 8.0]))
+    == [(4, 1.0 - 2.0 / 3.0), (3, 0.5), (2, 0.8), (1, 1.0), (0, 1.0)]
+}
+
+test "a copy of an item finds it, when the item's two neighbors tie" {
+  options = Options { list_size: 1, neighborhood: 1 }
+  corrected = hubness.correct(on_line([2.0, 3.0, 4.0]), :shared_reciprocal, options)
+  expect corrected.adjustment.rerank([1.0, 0.0, 1.0])[0].item == 1
+}
+
+test "a query that's slightly nearer than a tie joins the neighborhood that left the tie out" {
+  // Item 1 has no room for both of the others, which are at 1 from it.
+  options = Options { list_size: 1, neighborhood: 1 }
+  adjustment = hubness.correct(on_line([0.0, 1.0, 2.0]), :shared_reciprocal, options).adjustment
+  to_item_1 = each(0.9999, 1.0.nextafter(0.0))
+  nearer = adjustment.rerank([1.9999, to_item_1, 0.0001])
+  expect scores(nearer) == [(2, 1.0 - 2.0 / 3.0), (1, 1.0 - 2.0 / 3.0), (0, 1.0)]
+
+  tied = adjustment.rerank([2.0, 1.0, 0.0])
+  expect scores(tied) == [(2, 0.0), (1, 1.0), (0, 1.0)]
 }
 
 test "a query's distances agree with putting it in the sets" (sample: Sample, size_choice: u8) {

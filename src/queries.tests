@@ -1,0 +1,22 @@
+// Which queries and shortlists are refused.
+
+import ./correction { Method }
+import ./results { Candidate }
+import ./samples { fitted, on_line }
+
+test "a query needs a finite distance to each item" {
+  adjustment = fitted(each(Method.all), on_line([0.0, 1.0, 3.0]), 1)
+  expect adjustment.rerank([1.0, 2.0]) fails :wrong_query_size(2, 3)
+  expect adjustment.rerank([1.0, F64.nan(), 2.0]) fails :query_not_finite(1)
+}
+
+test "a shortlist names items of the collection, once each" {
+  adjustment = fitted(:local_scaling, on_line([0.0, 1.0, 3.0]), 1)
+  first = Candidate { item: 1, distance: 1.0 }
+  expect adjustment.rerank_shortlist([first, first]) fails :repeated_candidate(1)
+  item = each(-1, 3)
+  expect adjustment.rerank_shortlist([
+    first,
+    Candidate { item, distance: 1.0 },
+  ]) fails :unknown_candidate(item)
+}
