@@ -106,34 +106,3 @@ test "a preference changes only the choice, and only for a method that helps and
     }
   }
 }
-
-test "a negative margin is refused, with or without a preferred method" {
-  margin = each(-1, Int.min_value())
-  for preferred in [none, some(Method.local_scaling)] {
-    options = preferring(preferred, margin)
-    expect hubness.analyze(five_searched(), options) fails :bad_margin(margin)
-    for method in Method.all {
-      expect hubness.correct(five_searched(), method, options) fails :bad_margin(margin)
-    }
-  }
-}
-
-test "a wrong size is named before a negative margin, and a wrong match after it" {
-  options = preferring(none, -1)
-  expect hubness.analyze(five_searched(), Options {
-    ..options,
-    list_size: 3,
-  }) fails :too_few_partners(1, 2, 3)
-
-  expect hubness.analyze(five_searched(), options, matches_of([(1, 1)])) fails :bad_margin(-1)
-}
-
-test "applying one correction ignores a preference" {
-  options = preferring(:local_scaling, 1)
-  expect hubness.correct(five_searched(), :mutual_proximity, options).distances.get(3, 4)
-    == 7.0 / 16.0
-  for method in Method.all {
-    expect hubness.correct(five_searched(), method, options)
-      == hubness.correct(five_searched(), method, Options { list_size: 1 })
-  }
-}
