@@ -1,12 +1,7 @@
+// What `analyze` reports of each outcome and the known matches. src/choice.tests has its choice.
+
 import ./src/samples {
   Sample, copy_of, five_searched, matches_of, noisy_pairs, on_line, star_with_far_points,
-}
-
-test "with the default options and no matches, the imbalance alone decides" {
-  report = analyze(noisy_pairs(30, 2))
-  expect report.best().lists.list_size == 10 and report.best().matches_found == 0
-  expect report.best().imbalance.surplus
-    == report.corrections.map(outcome => outcome.imbalance.surplus).min()
 }
 
 test "a report names the hubs of a small collection, in corrected lists too" {
@@ -33,6 +28,23 @@ test "a report has what each correction gives by itself" (sample: Sample) {
     expect outcome.imbalance.appearances == Imbalance.of(alone.lists).appearances
     expect outcome.adjustment.rerank(query) == alone.adjustment.rerank(query)
   }
+}
+
+test "a match is only looked for in its item's list" {
+  distances = on_line([0.0, 1.0, 3.0])
+  options = Options { list_size: 1 }
+  expect analyze(distances, options, matches_of([(2, 1)])).original.matches_found == 1
+  expect analyze(distances, options, matches_of([(1, 2)])).original.matches_found == 0
+}
+
+test "a match whose pair is unknown is out of reach, and is never found" {
+  // Item 0 didn't find item 3, but their pair is known.
+  matches = matches_of([(1, 3), (3, 1), (0, 3), (1, 0)])
+  report = analyze(five_searched(), Options { list_size: 1 }, matches)
+  expect report.matches_out_of_reach == 2
+  expect report.original.matches_found == 1
+  expect report.corrections.all(outcome => outcome.matches_found == 1)
+  expect analyze(noisy_pairs(3, 1), Options { list_size: 1 }, matches).matches_out_of_reach == 0
 }
 
 test "a known match has to name two different items of the collection" {

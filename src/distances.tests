@@ -1,4 +1,5 @@
-import ./samples { Sample, five_searched, results_of }
+import hubness { Method, Options }
+import ./samples { Sample, five_rows, five_searched, matches_of, query_for_five, results_of }
 
 test "a matrix is read in both directions, and its diagonal is ignored" {
   distances = Distances.from_rows([[9.0, 1.0, -2.0], [1.0, F64.nan(), 3.0], [-2.0, 3.0, 0.0]])
@@ -80,4 +81,26 @@ test "results that hold every pair are the same as a matrix, whichever items gav
   expect Distances.from_results(rows) == matrix
   expect Distances.from_results(List.filled_by(rows.size, a => copy rows[a][a + 1..])) == matrix
   expect Distances.from_results(List.filled_by(rows.size, a => rows[a][..a].reversed())) == matrix
+}
+
+test "results that hold every pair give the matrix's answers" {
+  rows = five_rows()
+  is_whole = each(true, false)
+  results = List.filled_by(5, owner => {
+    List
+      .filled_by(5, item => Candidate { item, distance: rows[owner][item] })
+      .filter(given => is_whole or given.item > owner)
+  })
+
+  matrix = Distances.from_rows(rows)
+  searched = Distances.from_results(results)
+  options = Options { list_size: 1 }
+  matches = matches_of([(4, 3)])
+  report = hubness.analyze(searched, options, matches)
+  expect report == hubness.analyze(matrix, options, matches)
+  expect report.matches_out_of_reach == 0
+  expect report.best().adjustment.rerank(query_for_five())[0].item == 4
+  for method in Method.all {
+    expect hubness.correct(searched, method, options) == hubness.correct(matrix, method, options)
+  }
 }

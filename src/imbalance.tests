@@ -1,6 +1,7 @@
+import hubness { Options }
 import ./distances { Distances }
 import ./lists { find_lists }
-import ./samples { Sample, on_line, star, star_with_far_points }
+import ./samples { Sample, everyone_found_item_2, on_line, star, star_with_far_points }
 
 fn imbalance_of(distances: Distances, list_size: Int) -> Imbalance {
   Imbalance.of(find_lists(distances, distances, list_size))
@@ -23,6 +24,12 @@ test "an item that's in every other list of a small collection is a hub" {
 
   smallest = imbalance_of(star(3), 1)
   expect smallest.appearances == [2, 1, 0] and smallest.hubs == [0]
+}
+
+test "an item that all the others found is a hub, though it found just one" {
+  distances = Distances.from_results(everyone_found_item_2())
+  original = hubness.analyze(distances, Options { list_size: 1 }).original
+  expect original.lists.items() == [[2], [2], [3], [2]] and original.imbalance.hubs == [2]
 }
 
 fn hubs_of_star(item_count: Size, near_count: Int) -> List<Int> {

@@ -1,3 +1,4 @@
+import hubness { Options }
 import ./plain { lists_by }
 import ./samples { Sample, everyone_found_item_2, last_found_nothing, on_line }
 
@@ -39,6 +40,15 @@ test "a list is chosen from its item's partners, whichever of the two gave the p
   expect lists.items() == [[1, 2], [0, 3], [0, 3], [1, 2]]
   expect lists.neighbors[0][0] == Neighbor { item: 1, distance: 1.5, original_distance: 1.5 }
   expect lists.neighbors[1][0] == Neighbor { item: 0, distance: 1.5, original_distance: 1.5 }
+}
+
+test "an item with no results of its own gets a full list" {
+  distances = Distances.from_results(last_found_nothing())
+  options = Options { list_size: 2 }
+  report = hubness.analyze(distances, options)
+  expect report.original.lists.items() == [[1, 2], [0, 3], [0, 3], [1, 2]]
+  expect report.recommended() is none
+  expect hubness.correct(distances, :local_scaling, options).distances.get(0, 1) == -0.5
 }
 
 test "of partners that tie, a list takes the one that follows its item, though it wasn't found" {

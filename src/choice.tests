@@ -1,9 +1,73 @@
-// Preferring a method, as a user does it.
+// Which correction is recommended: first the usual choice, and then with a preference.
 
-import hubness { Distances, Match, Method, Options, Outcome, Report }
-import ../src/checks { outcomes, scores }
-import ../src/samples {
-  Sample, five_searched, last_found_nothing, matches_of, on_line, shortlist_for_five,
+import hubness { Distances, Lists, Match, Method, Options, Report }
+import ./checks { outcomes, scores }
+import ./samples {
+  Sample, five_searched, last_found_nothing, matches_of, noisy_pairs, on_line, shortlist_for_five,
+}
+
+test "a correction is recommended when it tames the hubs and finds more matches" {
+  matches = Set.of(List.filled_by(80, item => Match { item, partner: item ^ 1 }))
+  report = hubness.analyze(noisy_pairs(40, 1), Options { list_size: 5 }, matches)
+  expect report.corrections.map(outcome => outcome.method) == Method.all.map(method => some(method))
+  expect report.recommended() is not none and report.best().method == report.recommended()?.method
+  expect report.best().matches_found > report.original.matches_found
+  expect report.best().imbalance.hubs.size < report.original.imbalance.hubs.size
+  expect report.best().imbalance.orphans.size < report.original.imbalance.orphans.size
+}
+
+// Everything that the lists hold, as known matches.
+fn matches_in(lists: Lists) -> Set<Match> {
+  var matches = Set<Match>()
+  for item, list in lists.items() { matches.extend(list.map(partner => Match { item, partner })) }
+  matches
+}
+
+test "nothing is recommended if the hubs are the right answers" {
+  distances = noisy_pairs(40, 1)
+  report = hubness.analyze(
+    distances,
+    Options { list_size: 5 },
+    matches_in(hubness.neighbor_lists(distances, 5)),
+  )
+  expect report.corrections.all(
+    outcome => outcome.imbalance.surplus < report.original.imbalance.surplus
+  )
+  expect report.original.matches_found == 400
+  expect report.recommended() is none and report.best().method is none
+}
+
+test "even lists are left alone, and so are later queries" {
+  report = hubness.analyze(on_line([0.0, 1.0, 5.0, 6.0]), Options { list_size: 1 })
+  expect report.recommended() is none
+  ranked = report.best().adjustment.rerank([4.0, 3.0, 1.0, 2.0])
+  expect scores(ranked) == [(2, 1.0), (3, 2.0), (1, 3.0), (0, 4.0)]
+}
+
+test "with the default options and no matches, the imbalance alone decides" {
+  report = hubness.analyze(noisy_pairs(30, 2))
+  expect report.best().lists.list_size == 10 and report.best().matches_found == 0
+  expect report.best().imbalance.surplus
+    == report.corrections.map(outcome => outcome.imbalance.surplus).min()
+}
+
+test "the most matches win, then the least surplus, then the earliest method" (
+  sample: Sample,
+  pairs: List<(u8, u8)>,
+) {
+  matches = sample.matches(pairs)
+  report = hubness.analyze(sample.distances(), Options { list_size: sample.list_size() }, matches)
+  var method: Method? = none
+  var found = report.original.matches_found, surplus = report.original.imbalance.surplus
+  for outcome in report.corrections {
+    if outcome.imbalance.surplus >= report.original.imbalance.surplus { continue }
+    if outcome.matches_found > found
+        or (outcome.matches_found == found and outcome.imbalance.surplus < surplus) {
+      (method, found, surplus) = (outcome.method, outcome.matches_found, outcome.imbalance.surplus)
+    }
+  }
+
+  expect report.best().method == method
 }
 
 fn preferring(preferred_method: Method?, margin: Int) -> Options {
