@@ -3,7 +3,7 @@
 import bytes
 import hubness { Distances, Method, Options, Report }
 import json
-import ./checks { items_of, outcomes }
+import ./checks { items_of, outcomes, scores }
 import ./plain { row_of }
 import ./samples { Sample, copy_of, fitted, five_searched, noisy_pairs, on_line, without_last }
 
@@ -15,6 +15,14 @@ test "a copy of an item finds that item first" (seed: u8) {
       expect adjustment.rerank(copy_of(item, distances))[0].item == item
     }
   }
+}
+
+test "the smallest collection gets no recommendation, but every method reranks its queries" {
+  report = hubness.analyze(on_line([0.0, 8.0]), Options { list_size: 1 })
+  expect report.recommended() is none
+  expect_neighborhoods(report, [none, 1, none, 1])
+  expect report.corrections.map(outcome => scores(outcome.adjustment.rerank([6.0, 2.0])))
+    == [[(1, -1.5), (0, 0.5)], [(1, 0.0), (0, 0.5)], [(1, 0.0), (0, 0.0)]]
 }
 
 test "a query that ties with everything gets every item, in order" {

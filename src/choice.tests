@@ -3,7 +3,8 @@
 import hubness { Distances, Lists, Match, Method, Options, Report }
 import ./checks { outcomes, scores }
 import ./samples {
-  Sample, five_searched, last_found_nothing, matches_of, noisy_pairs, on_line, shortlist_for_five,
+  Sample, five_as_matrix, five_searched, last_found_nothing, matches_of, noisy_pairs, on_line,
+  shortlist_for_five,
 }
 
 test "a correction is recommended when it tames the hubs and finds more matches" {
@@ -107,6 +108,12 @@ test choice_with_two_matches {
   :shared_reciprocal, 0           => (:shared_reciprocal, :mutual_proximity)
   :mutual_proximity, 0            => (:mutual_proximity, none)
   none, 5                         => (:mutual_proximity, none)
+}
+
+test "with no known matches, any preferred method that helps is near enough" {
+  report = hubness.analyze(five_as_matrix(), preferring(:local_scaling, 0))
+  expect choice(report) == (:local_scaling, :mutual_proximity)
+  expect outcomes(report)[..3].map(outcome => outcome.imbalance.surplus) == [3, 2, 1]
 }
 
 test "with no usual choice, a preference changes nothing" {

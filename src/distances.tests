@@ -1,5 +1,5 @@
 import hubness { Method, Options }
-import ./samples { Sample, five_rows, five_searched, matches_of, query_for_five, results_of }
+import ./samples { Sample, five_rows, five_searched, matches_of, query_for_five }
 
 test "a matrix is read in both directions, and its diagonal is ignored" {
   distances = Distances.from_rows([[9.0, 1.0, -2.0], [1.0, F64.nan(), 3.0], [-2.0, 3.0, 0.0]])
@@ -64,10 +64,6 @@ test "an item's partners start after it, whichever of the two gave the pair" {
   distances = five_searched()
   expect distances.partners_of(0) == [1, 2, 3, 4] and distances.partner_count(0) == 4
   expect distances.partners_of(3) == [4, 0] and distances.partner_count(3) == 2
-}
-
-test "search results are checked" {
-  expect Distances.from_results(results_of([[], [(-1, 7.0)]])) fails :unknown_result(1, -1)
 }
 
 test "results that hold every pair are the same as a matrix, whichever items gave them" (

@@ -52,6 +52,16 @@ test "exactly twice the fair share isn't enough by itself to make a hub" {
   expect imbalance_of(star(4), 1).hubs == [0]
 }
 
+test "an orphan that stands out more than the hubs makes the skewness negative" {
+  report = hubness.analyze(on_line([0.0, 1.0, 3.0, 10.0]), Options { list_size: 2 })
+  imbalance = report.original.imbalance
+  expect imbalance.appearances == [2, 3, 3, 0]
+  expect imbalance.hubs == [1, 2] and imbalance.orphans == [3]
+  expect imbalance.surplus == 2 and imbalance.surplus_share == 0.25
+  expect imbalance.skewness.is_near(-(2.0 / 3.0).sqrt(), 1e-15)
+  expect report.recommended() is none
+}
+
 test "even lists have no imbalance" {
   imbalance = imbalance_of(on_line([0.0, 1.0, 5.0, 6.0]), 1)
   expect imbalance.hubs == [] and imbalance.orphans == []

@@ -1,8 +1,11 @@
-import hubness { Options }
+import hubness { Candidate, Options }
 import ./lists { find_lists }
-import ./checks { expect_of_five }
+import ./checks { expect_of_five, expect_scores_near }
 import ./plain { lists_by, row_of }
-import ./samples { Sample, everyone_found_item_2, fitted, five_searched, on_line, without_last }
+import ./samples {
+  Sample, everyone_found_item_2, fitted, five_as_matrix, five_rows, five_searched, on_line,
+  query_for_five, without_last,
+}
 
 fn corrected(original: Distances) -> Distances {
   require original.item_count() >= 2
@@ -96,4 +99,30 @@ test "a query gets what it would get in the collection" (sample: Sample) {
   for neighbor in adjustment.rerank(row_of(query, all)) {
     expect neighbor.distance == joined.between(query, neighbor.item)
   }
+}
+
+test "one unknown pair counts as farther for its two items, in the collection and for a query" {
+  results = List.filled_by(5, owner => {
+    List
+      .filled_by(5, item => Candidate { item, distance: five_rows()[owner][item] })
+      .filter(given => not [(1, 2), (2, 1)].has((owner, given.item)))
+  })
+
+  options = Options { list_size: 1 }
+  searched = hubness.correct(Distances.from_results(results), :mutual_proximity, options)
+  expect searched.distances.get(1, 2) is none
+  expect searched.distances.get(1, 3) == 7.0 / 8.0 and searched.distances.get(3, 4) == 7.0 / 16.0
+
+  nearest = [(4, 9.0 / 25.0), (0, 3.0 / 5.0), (3, 16.0 / 25.0)]
+  expect_scores_near(
+    searched.adjustment.rerank(query_for_five()),
+    nearest + [(1, 23.0 / 25.0), (2, 23.0 / 25.0)],
+  )
+
+  whole = hubness.correct(five_as_matrix(), :mutual_proximity, options)
+  expect whole.distances.get(1, 3) == 15.0 / 16.0
+  expect_scores_near(
+    whole.adjustment.rerank(query_for_five()),
+    nearest + [(1, 24.0 / 25.0), (2, 24.0 / 25.0)],
+  )
 }

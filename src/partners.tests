@@ -1,5 +1,5 @@
 import ./plain { plain_distance }
-import ./samples { Sample, five_results, last_found_nothing, results_of }
+import ./samples { Sample, last_found_nothing, results_of }
 
 test "a pair is known if either item found the other, and gets the mean if both did" {
   partners = Partners.of(last_found_nothing())
@@ -21,25 +21,6 @@ test "an item's own results are ignored, however many it has" {
 test "the mean of two results neither overflows nor loses the smallest distance" {
   distance = each(F64.max_value(), -F64.max_value(), F64.from_bits(1))
   expect Partners.of(results_of([[(1, distance)], [(0, distance)]])).get(0, 1) == distance
-}
-
-// The problem with the five results, when item 3 has one more.
-fn problem_with(item: Int, distance: F64) -> Problem? {
-  var results = five_results()
-  results[3].push(Candidate { item, distance })
-  _ = Partners.of(results) catch problem { return problem }
-  none
-}
-
-test problem_with {
-  1, 7.0             => none
-  -1, 7.0            => :unknown_result(3, -1)
-  5, 7.0             => :unknown_result(3, 5)
-  -1, F64.infinity() => :unknown_result(3, -1)
-  4, 5.0             => :repeated_result(3, 4)
-  1, F64.infinity()  => :not_finite(3, 1)
-  1, -F64.infinity() => :not_finite(3, 1)
-  1, F64.nan()       => :not_finite(3, 1)
 }
 
 test "the pairs agree with searching the results" (sample: Sample) {

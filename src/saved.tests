@@ -2,6 +2,7 @@
 
 import bytes
 import codec
+import hubness { Options }
 import json
 import ./adjustment { Adjustment, Model, of_model }
 import ./correction { Method }
@@ -128,6 +129,23 @@ test "a matrix's mutual proximity is still read and written as it was" {
   expect json.encode(adjustment) == saved_as_json(:mutual_proximity)
   saved = bytes.encode(adjustment)
   expect codec.hex(saved) == rows_saved_as_hex and bytes.try_decode<Adjustment>(saved) == adjustment
+}
+
+test "mutual proximity for search results is saved with its counts of non-partners" {
+  adjustment = fitted(:mutual_proximity, five_searched(), 2)
+  saved = `{"model":{"partial_proximity":{"rows":[[1,2,3,4],[1,6],[2,6],[3,5],[4,5]],`
+    + `"non_partner_counts":[0,2,2,2,2]}}}`
+  expect json.encode(adjustment) == saved and json.decode<Adjustment>(saved) == adjustment
+}
+
+test "the original outcome's adjustment is saved as its number of items" {
+  adjustment = hubness.analyze(five_searched(), Options { list_size: 1 }).original.adjustment
+  as_json = `{"model":{"uncorrected":5}}`
+  expect json.encode(adjustment) == as_json and json.decode<Adjustment>(as_json) == adjustment
+
+  as_bytes = bytes.encode(adjustment)
+  expect codec.hex(as_bytes) == "81d1d6c161e605"
+  expect bytes.try_decode<Adjustment>(as_bytes) == adjustment
 }
 
 fn is_readable(model: Str) -> Bool {
