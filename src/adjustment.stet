@@ -3,43 +3,34 @@
 import bytes { Bytes }
 import json { Json }
 import ./lists { Neighbor, are_candidates, are_finite, has_no_repeats, is_nearer }
-import ./local_scaling { LocalScaling }
-import ./mutual_proximity { MutualProximity, PartialProximity }
+import ./mutual_proximity
 import ./problem { Problem }
 import ./results { Candidate }
-import ./shared_reciprocal { SharedReciprocal }
-
-pub type Model =
-  | uncorrected(item_count: Size)
-  | local_scaling(LocalScaling)
-  | mutual_proximity(MutualProximity)
-  | shared_reciprocal(SharedReciprocal)
-  | partial_proximity(PartialProximity)
+import ./saved { SavedModel }
 
 // A correction that's fitted to a collection. It doesn't need the collection's distances any more,
 // and queries don't change it. It can be saved as JSON or as bytes.
-pub type Adjustment { model: Model }
+pub type Adjustment { model: SavedModel }
 
 pub Adjustment is Json, Bytes
 
-pub fn of_model(take model: Model) -> Adjustment { Adjustment { model } }
+pub fn of_model(take model: SavedModel) -> Adjustment { Adjustment { model } }
 
 pub fn Adjustment.item_count(self) -> Size {
-  match @model {
+  match @model.view() {
     :uncorrected(item_count) => item_count
     :local_scaling(model) => model.item_count()
-    :mutual_proximity(model) => model.item_count()
+    :mutual_proximity(rows) => rows.size
     :shared_reciprocal(model) => model.item_count()
-    :partial_proximity(model) => model.item_count()
   }
 }
 
 // The neighborhood that this was fitted with. Mutual proximity and the original outcome use none.
 pub fn Adjustment.neighborhood(self) -> Int? {
-  match @model {
+  match @model.view() {
     :local_scaling(model) => model.neighborhood
     :shared_reciprocal(model) => model.neighborhood
-    :uncorrected(_) | :mutual_proximity(_) | :partial_proximity(_) => none
+    :uncorrected(_) | :mutual_proximity(_) => none
   }
 }
 
@@ -136,11 +127,10 @@ fn Adjustment.correct_query(self, candidates: [Neighbor]) -> List<F64> {
 
   claim result.size == candidates.size and every distance in result { distance.is_finite() }
 
-  match @model {
+  match @model.view() {
     :uncorrected(_) => candidates.map(candidate => candidate.original_distance)
     :local_scaling(model) => model.correct_query(candidates)
-    :mutual_proximity(model) => model.correct_query(candidates)
+    :mutual_proximity(rows) => mutual_proximity.correct_query(rows, candidates)
     :shared_reciprocal(model) => model.correct_query(candidates)
-    :partial_proximity(model) => model.correct_query(candidates)
   }
 }

@@ -1,11 +1,12 @@
 // Applies any of the corrections to a collection.
 
-import ./adjustment { Adjustment, Model }
+import ./adjustment { Adjustment }
 import ./distances { Distances }
 import ./lists { Lists, are_nearest, find_lists, has_only_known_pairs }
 import ./local_scaling { LocalScaling }
-import ./mutual_proximity { MutualProximity, PartialProximity }
+import ./mutual_proximity
 import ./options { Options }
+import ./saved { SavedModel }
 import ./shared_reciprocal { SharedReciprocal }
 
 pub type Method =
@@ -46,7 +47,7 @@ pub proof fn ignores_preference(method: Method, original: Distances, a: Options,
 }
 
 // Returns the corrected distances, and what was learned in making them.
-fn fit(method: Method, original: Distances, neighborhood: Int) -> (Distances, Model) {
+fn fit(method: Method, original: Distances, neighborhood: Int) -> (Distances, SavedModel) {
   proved require 1 <= neighborhood, original.has_partners_for(neighborhood)
 
   match method {
@@ -54,13 +55,9 @@ fn fit(method: Method, original: Distances, neighborhood: Int) -> (Distances, Mo
       model = LocalScaling.fit(find_lists(original, original, neighborhood))
       (model.correct(original), :local_scaling(model))
     }
-    :mutual_proximity if not original.is_complete() => {
-      model = PartialProximity.fit(original)
-      (model.correct(original), :partial_proximity(model))
-    }
     :mutual_proximity => {
-      model = MutualProximity.fit(original)
-      (model.correct(original), :mutual_proximity(model))
+      rows = mutual_proximity.fit(original)
+      (mutual_proximity.correct(rows, original), SavedModel.of_rows(rows))
     }
     :shared_reciprocal => {
       model = SharedReciprocal.fit(original, neighborhood)

@@ -3,55 +3,43 @@
 // Each item of a pair says what share of the other items are its partner or farther away. The
 // pair's proximity is the product of those shares, so it's high only if each ranks the other well.
 // Treating the two as independent spares a pass over every third item for each pair.
+//
+// What it learns is a row for each item, with the distances to its partners in ascending order. An
+// item that isn't in the row is farther than all of those, and than any query.
 
-import bytes { Bytes }
-import json { Json }
 import parallel
 import sorted/numbers
 import ./distances { Distances }
 import ./lists { Neighbor, are_candidates }
+import ./problem { Problem }
 
-// `rows[item]` has that item's distances to all the others, in ascending order.
-pub type MutualProximity { rows: List<List<F64>> } where rows.all(row => row.size == rows.size - 1)
-  claim @rows.size >= 2
-  claim every row in @rows {
-    every distance in row { distance.is_finite() }
-  }
-  claim every row in @rows { row.is_sorted() }
-
-pub MutualProximity is Json, Bytes
-
-// The same when some pairs are unknown, so a row has only the distances to its item's partners. The
-// rest are farther than those, and than any query. Their number is kept so that a saved row that
-// has lost a distance is refused.
-pub type PartialProximity { rows: List<List<F64>>, non_partner_counts: List<Size> }
-  where non_partner_counts.size == rows.size
-    and every item, row in rows { row.size + non_partner_counts[item] == rows.size - 1 }
-  claim @rows.size >= 2
-  claim every row in @rows {
-    every distance in row { distance.is_finite() }
-  }
-  claim every row in @rows { row.size >= 1 and row.is_sorted() }
-
-pub PartialProximity is Json, Bytes
-
-pub fn MutualProximity.fit(original: Distances) -> MutualProximity {
-  proved require original.item_count() >= 2, original.is_complete()
-
-  claim result.is_fitted_to(original)
-
-  MutualProximity {
-    rows: parallel.filled_by(original.item_count(), item => sorted_row(item, original)),
+pub spec fn are_rows(rows: [List<F64>]) -> Bool {
+  rows.size >= 2 and every row in rows {
+    1 <= row.size < rows.size and row.is_sorted() and every distance in row { distance.is_finite() }
   }
 }
 
-pub fn PartialProximity.fit(original: Distances) -> PartialProximity {
+// Each row has all of its item's known distances.
+spec fn are_fitted_to(rows: [List<F64>], original: Distances) -> Bool {
+  rows.size == original.item_count() and every item, row in rows {
+    row.size == original.partner_count(item) and has_distances_of(item, row, original)
+  }
+}
+
+spec fn has_distances_of(item: Int, row: [F64], original: Distances) -> Bool {
+  0 <= item < original.item_count() and every other in 0..original.item_count() {
+    if other != item and original.get(item, other) is some(known) {
+      any distance in row { distance == known }
+    }
+  }
+}
+
+pub fn fit(original: Distances) -> List<List<F64>> {
   proved require original.has_partners_for(1)
 
-  claim result.is_fitted_to(original)
+  claim are_rows(result) and are_fitted_to(result, original)
 
-  rows = parallel.filled_by(original.item_count(), item => sorted_row(item, original))
-  PartialProximity { non_partner_counts: rows.map(row => Size(rows.size - 1 - row.size)), rows }
+  parallel.filled_by(original.item_count(), item => sorted_row(item, original))
 }
 
 fn sorted_row(item: Int, original: Distances) -> List<F64> {
@@ -68,116 +56,78 @@ fn sorted_row(item: Int, original: Distances) -> List<F64> {
   row
 }
 
-pub fn MutualProximity.item_count(self) -> Size { @rows.size }
-
-pub fn PartialProximity.item_count(self) -> Size { @rows.size }
-
-pub spec fn MutualProximity.is_fitted_to(self, original: Distances) -> Bool {
-  original.is_complete() and are_rows_of(@rows, original)
-}
-
-pub spec fn PartialProximity.is_fitted_to(self, original: Distances) -> Bool {
-  are_rows_of(@rows, original)
-}
-
-// Each row has all of its item's known distances.
-spec fn are_rows_of(rows: [List<F64>], original: Distances) -> Bool {
-  rows.size == original.item_count()
-    and every item, row in rows { has_distances_of(item, row, original) }
-}
-
-spec fn has_distances_of(item: Int, row: [F64], original: Distances) -> Bool {
-  0 <= item < original.item_count() and every other in 0..original.item_count() {
-    if other != item and original.get(item, other) is some(known) {
-      any distance in row { distance == known }
-    }
-  }
-}
-
-pub fn MutualProximity.correct(self, original: Distances) -> Distances {
-  require original.item_count() == @rows.size
-  proved require @is_fitted_to(original)
+pub fn correct(rows: [List<F64>], original: Distances) -> Distances {
+  proved require are_fitted_to(rows, original), are_rows(rows)
 
   claim result.has_same_pairs(original) and result.are_from_zero_to_one()
 
-  // Searching one row at a time keeps it in the cache, where going pair by pair wouldn't.
-  farther = parallel.filled_by(@rows.size, item => {
+  (if original.is_complete() {
+    correct_row_by_row(rows, original)
+  } else {
+    correct_pair_by_pair(rows, original)
+  }) catch _ {
+    panic("a mutual distance is always finite")
+  }
+}
+
+fn correct_pair_by_pair(rows: [List<F64>], original: Distances) -> Distances fails Problem {
+  proved require are_fitted_to(rows, original), are_rows(rows)
+
+  claim if succeeds { result.are_from_zero_to_one() }
+
+  other_count = rows.size - 1
+  original.remeasured(
+    (a, b, distance) => mutual_distance(
+      count_farther(rows[a], distance, other_count),
+      count_farther(rows[b], distance, other_count),
+      other_count,
+    )
+  )
+}
+
+// The same distances, faster for a matrix. Searching one row at a time keeps it in the cache.
+fn correct_row_by_row(rows: [List<F64>], original: Distances) -> Distances fails Problem {
+  proved require original.is_complete(), are_fitted_to(rows, original), are_rows(rows)
+
+  claim if succeeds { result.are_from_zero_to_one() }
+
+  other_count = rows.size - 1
+  farther = parallel.filled_by(rows.size, item => {
     List.filled_by(
-      @rows.size,
-      other => u32(count_farther(@rows[item], original.between(item, other))),
+      rows.size,
+      other => u32(count_farther(rows[item], original.between(item, other), other_count)),
     )
   })
 
-  Distances.by(
-    @rows.size,
-    (a, b) => mutual_distance(farther[a][b], farther[b][a], @rows.size - 1),
-  ) catch _ {
-    panic("a mutual distance is always finite")
-  }
+  Distances.by(rows.size, (a, b) => mutual_distance(farther[a][b], farther[b][a], other_count))
 }
 
-pub fn PartialProximity.correct(self, original: Distances) -> Distances {
-  require original.item_count() == @rows.size
-  proved require @is_fitted_to(original)
-
-  claim result.has_same_pairs(original) and result.are_from_zero_to_one()
-
-  other_count = @rows.size - 1
-  original.remeasured(
-    (a, b, distance) => mutual_distance(
-      count_farther(@rows[a], distance) + @non_partner_counts[a],
-      count_farther(@rows[b], distance) + @non_partner_counts[b],
-      other_count,
-    )
-  ) catch _ {
-    panic("a mutual distance is always finite")
-  }
-}
-
-pub fn MutualProximity.correct_query(self, candidates: [Neighbor]) -> List<F64> {
-  proved require are_candidates(candidates, @item_count())
-
-  claim result.size == candidates.size and every distance in result { 0.0 <= distance <= 1.0 }
-
-  query_distances(candidates, @rows)
-}
-
-pub fn PartialProximity.correct_query(self, candidates: [Neighbor]) -> List<F64> {
-  proved require are_candidates(candidates, @item_count())
-
-  claim result.size == candidates.size and every distance in result { 0.0 <= distance <= 1.0 }
-
-  query_distances(candidates, @rows)
-}
-
-// The corrected distance from a query to each candidate. They come with the nearest first. It's
-// what the pair would get if the query joined the collection, taking any items that aren't
-// candidates to be farther from it, and any that aren't in a row to be farther from its item.
-fn query_distances(candidates: [Neighbor], rows: [List<F64>]) -> List<F64> {
-  proved require are_candidates(candidates, rows.size), every row in rows { row.size < rows.size }
+// The corrected distance from a query to each candidate. It's what the pair would get if the query
+// joined the collection, with its candidates for partners.
+pub fn correct_query(rows: [List<F64>], candidates: [Neighbor]) -> List<F64> {
+  proved require are_candidates(candidates, rows.size), are_rows(rows)
 
   claim result.size == candidates.size and every distance in result { 0.0 <= distance <= 1.0 }
 
   query_row = candidates.map(candidate => candidate.original_distance)
-  left_out = rows.size - candidates.size
   candidates.map(candidate => {
     distance = candidate.original_distance
-    row = rows[candidate.item]
     mutual_distance(
-      count_farther(query_row, distance) + left_out,
-      count_farther(row, distance) + (rows.size - 1 - row.size),
+      count_farther(query_row, distance, rows.size),
+      count_farther(rows[candidate.item], distance, rows.size - 1),
       rows.size,
     )
   })
 }
 
-// Items that tie with `distance` aren't counted. If they were, an item that's equally far from
+// How many of an item's `other_count` others are farther than `distance`, which includes all that
+// aren't in its row. Those that tie aren't counted. If they were, an item that's equally far from
 // everything would rank all the others first, and become a hub.
-fn count_farther(sorted: [F64], distance: F64) -> Int {
-  claim 0 <= result <= sorted.size
-  claim if sorted.is_sorted() and any other in sorted { other <= distance } { result < sorted.size }
+fn count_farther(row: [F64], distance: F64, other_count: Size) -> Int {
+  claim other_count - row.size <= result <= other_count
+  claim if row.is_sorted() and any other in row { other <= distance } { result < other_count }
 
-  sorted.size - sorted.partition_point(other => other <= distance)
+  other_count - row.partition_point(other => other <= distance)
 }
 
 // From 0, if each item is the other's nearest, to just under 1. Each has `other_count` other items,

@@ -10,7 +10,7 @@ import ./samples {
 fn corrected(original: Distances) -> Distances {
   require original.item_count() >= 2
 
-  MutualProximity.fit(original).correct(original)
+  correct(fit(original), original)
 }
 
 test "a pair is near only if each item ranks the other well" {
@@ -60,22 +60,20 @@ test "the lists are those that exact arithmetic gives" (sample: Sample) {
     })
 }
 
-fn partly_corrected(original: Distances) -> Distances {
-  PartialProximity.fit(original).correct(original)
-}
-
 test "an item's non-partners all count as farther" {
-  expect_of_five(partly_corrected(five_searched()), [0.0, 0.25, 0.5, 0.75, 7.0 / 16.0, 7.0 / 16.0])
+  expect_of_five(corrected(five_searched()), [0.0, 0.25, 0.5, 0.75, 7.0 / 16.0, 7.0 / 16.0])
 }
 
 test "partners that tie don't count as farther, whichever of them gave their pairs" {
   original = Distances.from_results(everyone_found_item_2())
-  distances = partly_corrected(original)
+  distances = corrected(original)
   expect [0, 1, 3].all(item => distances.between(item, 2).is_near(2.0 / 3.0, 1e-15))
 }
 
 test "with every pair known, going pair by pair gives the same distances" (sample: Sample) {
-  expect partly_corrected(sample.distances()) == corrected(sample.distances())
+  original = sample.distances()
+  rows = fit(original)
+  expect correct_pair_by_pair(rows, original) == correct_row_by_row(rows, original)
 }
 
 test "the neighborhood has no effect" (sample: Sample) {

@@ -4,13 +4,10 @@ import bytes
 import codec
 import hubness { Options }
 import json
-import ./adjustment { Adjustment, Model, of_model }
+import ./adjustment { Adjustment, of_model }
 import ./correction { Method }
 import ./distances { Distances }
 import ./lists
-import ./local_scaling { LocalScaling }
-import ./mutual_proximity { MutualProximity }
-import ./shared_reciprocal { SharedReciprocal }
 import ./checks { expect_scores_near }
 import ./plain { row_of }
 import ./samples {
@@ -245,13 +242,13 @@ test "bytes with any bit flipped are refused, or still give finite distances" {
 }
 
 // Only the model, since correcting the collection's own distances is the slow part of a fit.
-fn model_of(method: Method, distances: Distances, neighborhood: Int) -> Model {
+fn model_of(method: Method, distances: Distances, neighborhood: Int) -> SavedModel {
   require 1 <= neighborhood < distances.item_count()
 
   match method {
     :local_scaling =>
       :local_scaling(LocalScaling.fit(lists.find_lists(distances, distances, neighborhood)))
-    :mutual_proximity => :mutual_proximity(MutualProximity.fit(distances))
+    :mutual_proximity => SavedModel.of_rows(mutual_proximity.fit(distances))
     :shared_reciprocal => :shared_reciprocal(SharedReciprocal.fit(distances, neighborhood))
   }
 }
