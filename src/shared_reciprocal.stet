@@ -16,6 +16,9 @@ import json { Json }
 import parallel
 import ./distances { Distances }
 import ./lists { Neighbor, are_candidates, has_no_repeats, list_of }
+import ./overlap {
+  all_overlaps_in_table, has_each_once, is_in, pair_overlap_by_set, query_overlaps,
+}
 import ./problem { Problem }
 
 pub type SharedReciprocal {
@@ -34,16 +37,6 @@ pub type SharedReciprocal {
   claim every item, circle in @circles {
     every member in circle { is_in(item, @circles[member]) }
   }
-
-spec fn is_in(item: Int, circle: [Int]) -> Bool {
-  any member in circle { member == item }
-}
-
-spec fn has_each_once(circle: [Int]) -> Bool {
-  every j in 0..circle.size {
-    every i in 0..j { circle[i] != circle[j] }
-  }
-}
 
 pub fn SharedReciprocal.fit(original: Distances, neighborhood: Int) -> SharedReciprocal {
   require 1 <= neighborhood < original.item_count()
@@ -138,11 +131,10 @@ pub fn SharedReciprocal.correct(self, original: Distances) -> Distances {
   }
 }
 
-// A table of all the overlaps is the quickest way, if they're all needed.
 fn SharedReciprocal.correct_all_pairs(self) -> Distances fails Problem {
   claim if succeeds { result.are_from_zero_to_one() }
 
-  overlaps = parallel.map(@circles, circle => @overlaps_with(circle))
+  overlaps = parallel.map(@circles, circle => all_overlaps_in_table(circle, @circles))
   Distances.by(@circles.size, (a, b) => jaccard(overlaps[b][a], @circles[a].size, @circles[b].size))
 }
 
@@ -153,17 +145,8 @@ fn SharedReciprocal.correct_known_pairs(self, original: Distances) -> Distances 
 
   sets = parallel.map(@circles, circle => Set.of(circle))
   original.remeasured((a, b, _) => {
-    jaccard(overlap_of(@circles[a], sets[b]), @circles[a].size, sets[b].size)
+    jaccard(pair_overlap_by_set(@circles[a], sets[b]), @circles[a].size, sets[b].size)
   })
-}
-
-fn overlap_of(members: [Int], circle: Set<Int>) -> Int {
-  claim 0 <= result <= members.size
-  claim if has_each_once(members) { result <= circle.size } by {
-    pigeonhole(members.filter(member => circle.has(member)), member => member, circle.keys())
-  }
-
-  members.count(member => circle.has(member))
 }
 
 // The corrected distance from a query to each candidate. They come with the nearest first.
@@ -179,7 +162,7 @@ pub fn SharedReciprocal.correct_query(self, candidates: [Neighbor]) -> List<F64>
     .filter(candidate => candidate.original_distance <= @radii[candidate.item])
     .map(candidate => candidate.item)
 
-  overlaps = @overlaps_of(candidates, reciprocal)
+  overlaps = query_overlaps(reciprocal, candidates, @circles, @neighborhood)
   joined = Set.of(reciprocal)
   List.filled_by(candidates.size, at => {
     // The query is always in its own circle, and in those of its reciprocal neighbors. Each of them
@@ -188,110 +171,6 @@ pub fn SharedReciprocal.correct_query(self, candidates: [Neighbor]) -> List<F64>
     gained = Int(overlaps[at] > 0 and joined.has(item))
     jaccard(overlaps[at] + gained, reciprocal.size + 1, @circles[item].size + gained)
   })
-}
-
-// Clearing about this many entries of a table takes as long as one lookup in a Map.
-const entries_per_lookup = 32
-
-// For each candidate, how many of `members` are in its circle.
-fn SharedReciprocal.overlaps_of(self, candidates: [Neighbor], members: [Int]) -> List<Int> {
-  proved require are_candidates(candidates, @item_count())
-  proved require has_each_once(members), every member in members { 0 <= member < @circles.size }
-
-  claim result.size == candidates.size
-  claim every at, overlap in result {
-    circle = @circles[candidates[at].item]
-    overlap == members.count(member => is_in(member, circle)) and overlap <= circle.size
-  }
-
-  prove every circle in @circles {
-    members.count(member => is_in(member, circle)) <= circle.size
-  } by {
-    overlap_fits(members, circle)
-  }
-
-  // Counting in a table is several times as fast as in a Map, but a table has an entry for every
-  // item. So it's only used if the lookups that it saves pay for those, as a full query's do.
-  lookups = members.size * @neighborhood + candidates.size
-  if @circles.size / entries_per_lookup <= lookups {
-    overlaps = @overlaps_with(members)
-    candidates.map(candidate => Int(overlaps[candidate.item]))
-  } else {
-    overlaps = @nonzero_overlaps_with(members)
-    candidates.map(candidate => overlaps.get(candidate.item) else 0)
-  }
-}
-
-// For each item, how many of `members` are in its circle.
-fn SharedReciprocal.overlaps_with(self, members: [Int]) -> List<u32> {
-  proved require has_each_once(members), every member in members { 0 <= member < @circles.size }
-
-  claim result.size == @circles.size
-  claim every item, overlap in result {
-    overlap == members.count(member => is_in(member, @circles[item]))
-  }
-
-  claim every item, overlap in result { overlap <= members.size and overlap <= @circles[item].size }
-
-  var overlaps = List.filled(@circles.size, u32(0))
-  for done, member in members {
-    invariant every item, overlap in overlaps {
-      overlap == members[..done].count(earlier => is_in(earlier, @circles[item]))
-    }
-
-    spec before = overlaps
-    for at, item in @circles[member] {
-      invariant every other, overlap in overlaps {
-        overlap == before[other] + Int(is_in(other, @circles[member][..at]))
-      }
-
-      overlaps[item] += 1
-    }
-  }
-
-  prove every circle in @circles {
-    members.count(member => is_in(member, circle)) <= circle.size
-  } by {
-    overlap_fits(members, circle)
-  }
-
-  overlaps
-}
-
-// The same, for just the items whose circles have any of `members`.
-fn SharedReciprocal.nonzero_overlaps_with(self, members: [Int]) -> Map<Int, Int> {
-  proved require every member in members { 0 <= member < @circles.size }
-
-  claim every item, circle in @circles {
-    (result.get(item) else 0) == members.count(member => is_in(member, circle))
-  }
-
-  var overlaps = Map<Int, Int>()
-  for done, member in members {
-    invariant every item, circle in @circles {
-      (overlaps.get(item) else 0) == members[..done].count(earlier => is_in(earlier, circle))
-    }
-
-    spec before = overlaps
-    for at, item in @circles[member] {
-      invariant every other in 0..@circles.size {
-        (overlaps.get(other) else 0)
-          == (before.get(other) else 0) + Int(is_in(other, @circles[member][..at]))
-      }
-
-      overlaps.increment(item)
-    }
-  }
-
-  overlaps
-}
-
-proof fn overlap_fits(members: [Int], circle: [Int]) {
-  require has_each_once(members)
-
-  claim members.count(member => is_in(member, circle)) <= circle.size
-
-  pigeonhole(members.filter(member => is_in(member, circle)), member => member, circle)
 }
 
 // From 0, for two circles that are the same, to 1, for two that have nothing in common.
