@@ -4,13 +4,13 @@
 pub module
 
 import ./src/adjustment
-import ./src/comparison
 import ./src/correction
 import ./src/distances
 import ./src/imbalance
 import ./src/lists
 import ./src/options
 import ./src/problem
+import ./src/report
 import ./src/results
 
 pub type Adjustment = adjustment.Adjustment
@@ -19,13 +19,13 @@ pub type Correction = correction.Correction
 pub type Distances = distances.Distances
 pub type Imbalance = imbalance.Imbalance
 pub type Lists = lists.Lists
-pub type Match = comparison.Match
+pub type Match = report.Match
 pub type Method = correction.Method
 pub type Neighbor = lists.Neighbor
 pub type Options = options.Options
-pub type Outcome = comparison.Outcome
+pub type Outcome = report.Outcome
 pub type Problem = problem.Problem
-pub type Report = comparison.Report
+pub type Report = report.Report
 
 // Measures the imbalance, tries every correction, and recommends one if any helps. A correction
 // helps if it reduces the imbalance without finding fewer of the known `matches`. The options can
@@ -37,13 +37,13 @@ pub fn analyze(
 ) -> Report fails Problem {
   claim succeeds
     == (options.suits(distances) and every known in matches { known.suits(distances.item_count()) })
-  claim if succeeds { comparison.recommends_soundly(result, matches) }
-  claim if succeeds { comparison.usual_choice_is_the_best(result, matches) }
-  claim if succeeds { comparison.follows_preference(result, options, matches) }
-  claim if succeeds { comparison.gives_up_at_most(result, options.margin, matches) }
+  claim if succeeds { report.recommends_soundly(result, matches) }
+  claim if succeeds { report.usual_choice_is_the_best(result, matches) }
+  claim if succeeds { report.follows_preference(result, options, matches) }
+  claim if succeeds { report.gives_up_at_most(result, options.margin, matches) }
   claim if succeeds and options.preferred_method is none { result.passed_over is none }
   claim if succeeds {
-    result.matches_out_of_reach == comparison.out_of_reach_in(distances, matches)
+    result.matches_out_of_reach == report.out_of_reach_in(distances, matches)
   }
 
   claim if succeeds and distances.is_complete() { result.matches_out_of_reach == 0 }
@@ -54,7 +54,7 @@ pub fn analyze(
 
   claim if succeeds {
     every outcome in [result.original] + result.corrections {
-      comparison.answers(outcome, distances.item_count(), options, matches)
+      report.answers(outcome, distances.item_count(), options, matches)
     }
   }
 
@@ -68,18 +68,14 @@ pub fn analyze(
   // Every method is tried, and its outcome is what `correct` gives.
   claim if succeeds {
     every at, method in Method.all {
-      comparison.is_outcome_of(
-        result.corrections[at],
-        correct(distances, method, options),
-        distances,
-      )
+      report.is_outcome_of(result.corrections[at], correct(distances, method, options), distances)
     }
   }
 
   // So the lists that a caller reads hold the nearest items, whichever outcome is the best.
   claim if succeeds {
     if result.best().method is some(method) {
-      comparison.is_outcome_of(result.best(), correct(distances, method, options), distances)
+      report.is_outcome_of(result.best(), correct(distances, method, options), distances)
     } else {
       lists.are_nearest(result.best().lists, distances, distances)
     }
@@ -87,7 +83,7 @@ pub fn analyze(
 
   // So `preference_changes_only_the_choice` covers this report.
   claim if succeeds {
-    identical(result, comparison.compare(distances, options, matches))
+    identical(result, report.compare(distances, options, matches))
   }
 
   options.check(distances)
@@ -95,7 +91,7 @@ pub fn analyze(
     if not known.suits(distances.item_count()) { fail :bad_match(known.item, known.partner) }
   }
 
-  comparison.compare(distances, options, matches)
+  report.compare(distances, options, matches)
 }
 
 // Finds each item's nearest neighbors, with no correction.

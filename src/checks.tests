@@ -1,6 +1,6 @@
 // Ways to read and check the package's answers, for the tests.
 
-import ./comparison { Outcome, Report }
+import ./report { Outcome, Report }
 import ./distances { Distances }
 import ./lists { Neighbor }
 

@@ -3,7 +3,7 @@
 import math
 import random
 import ./adjustment { Adjustment }
-import ./comparison { Match }
+import ./report { Match }
 import ./correction { Method }
 import ./distances { Distances }
 import ./options { Options }
