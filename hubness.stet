@@ -37,53 +37,32 @@ pub fn analyze(
 ) -> Report fails Problem {
   claim succeeds
     == (options.suits(distances) and every known in matches { known.suits(distances.item_count()) })
-  claim if succeeds { report.recommends_soundly(result, matches) }
-  claim if succeeds { report.usual_choice_is_the_best(result, matches) }
-  claim if succeeds { report.follows_preference(result, options, matches) }
-  claim if succeeds { report.gives_up_at_most(result, options.margin, matches) }
-  claim if succeeds and options.preferred_method is none { result.passed_over is none }
-  claim if succeeds {
-    result.matches_out_of_reach == report.out_of_reach_in(distances, matches)
-  }
 
-  claim if succeeds and distances.is_complete() { result.matches_out_of_reach == 0 }
-  claim if succeeds { result.original.adjustment.neighborhood() is none }
-  claim if succeeds {
-    lists.are_nearest(result.original.lists, distances, distances)
-  }
-
-  claim if succeeds {
-    every outcome in [result.original] + result.corrections {
-      report.answers(outcome, distances.item_count(), options, matches)
-    }
-  }
-
-  // No pair is made up, so a match that's out of reach is never found.
-  claim if succeeds {
-    every outcome in [result.original] + result.corrections {
-      lists.has_only_known_pairs(outcome.lists, distances)
-    }
-  }
-
-  // Every method is tried, and its outcome is what `correct` gives.
+  // There's an outcome with no correction, and each method's outcome is what `correct` gives.
+  claim if succeeds { report.is_uncorrected(result.original, distances) }
   claim if succeeds {
     every at, method in Method.all {
       report.is_outcome_of(result.corrections[at], correct(distances, method, options), distances)
     }
   }
 
+  // Their numbers are true, and the recommendation follows from their lists.
+  claim if succeeds { report.has_true_numbers(result, distances, options, matches) }
+  claim if succeeds { report.recommends_by_the_rules(result, options, matches) }
+
   // So the lists that a caller reads hold the nearest items, whichever outcome is the best.
   claim if succeeds {
     if result.best().method is some(method) {
       report.is_outcome_of(result.best(), correct(distances, method, options), distances)
     } else {
-      lists.are_nearest(result.best().lists, distances, distances)
+      report.is_uncorrected(result.best(), distances)
     }
   }
 
   // So `preference_changes_only_the_choice` covers this report.
   claim if succeeds {
-    identical(result, report.compare(distances, options, matches))
+    identical(result.original, report.measure_original(distances, options.list_size, matches))
+      and identical(result.corrections, report.measure_corrections(distances, options, matches))
   }
 
   options.check(distances)
@@ -91,7 +70,9 @@ pub fn analyze(
     if not known.suits(distances.item_count()) { fail :bad_match(known.item, known.partner) }
   }
 
-  report.compare(distances, options, matches)
+  original = report.measure_original(distances, options.list_size, matches)
+  corrections = report.measure_corrections(distances, options, matches)
+  report.of_outcomes(original, corrections, distances, options, matches)
 }
 
 // Finds each item's nearest neighbors, with no correction.

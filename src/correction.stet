@@ -2,7 +2,7 @@
 
 import ./adjustment { Adjustment }
 import ./distances { Distances }
-import ./lists { Lists, are_nearest, find_lists, has_only_known_pairs }
+import ./lists { Lists, are_nearest, find_lists }
 import ./local_scaling { LocalScaling }
 import ./mutual_proximity
 import ./options { Options }
@@ -24,7 +24,6 @@ pub fn apply(method: Method, original: Distances, options: Options) -> Correctio
 
   claim result.lists.list_size == options.list_size
     and are_nearest(result.lists, result.distances, original)
-  claim has_only_known_pairs(result.lists, original)
   claim result.adjustment.item_count() == original.item_count()
   claim result.adjustment.neighborhood()
     == if method == :mutual_proximity { none } else { some(options.neighborhood_among(original)) }

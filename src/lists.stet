@@ -27,8 +27,11 @@ pub spec fn are_nearest(lists: Lists, corrected: Distances, original: Distances)
     and every owner, list in lists.neighbors { holds_nearest(list, owner, corrected, original) }
 }
 
-pub spec fn has_only_known_pairs(lists: Lists, original: Distances) -> Bool {
-  every owner, list in lists.neighbors {
+// The nearest are always partners, at their original distances, so no list has a made-up pair.
+pub proof fn no_pair_is_made_up(lists: Lists, corrected: Distances, original: Distances) {
+  require are_nearest(lists, corrected, original)
+
+  claim every owner, list in lists.neighbors {
     every neighbor in list {
       identical(original.get(owner, neighbor.item), some(neighbor.original_distance))
     }
@@ -103,7 +106,7 @@ pub fn find_lists(corrected: Distances, original: Distances, list_size: Int) -> 
   proved require 1 <= list_size, original.has_partners_for(list_size)
 
   claim result.list_size == list_size and result.neighbors.size == original.item_count()
-  claim are_nearest(result, corrected, original) and has_only_known_pairs(result, original)
+  claim are_nearest(result, corrected, original)
 
   neighbors = parallel.filled_by(
     original.item_count(),

@@ -6,7 +6,7 @@ import ./adjustment { Adjustment }
 import ./correction { Correction, Method }
 import ./distances { Distances }
 import ./imbalance { Imbalance, surplus_of }
-import ./lists { Lists, are_nearest, find_lists, has_only_known_pairs }
+import ./lists { Lists, are_nearest, find_lists }
 import ./options { Options }
 
 // Says that `partner` belongs in `item`'s list. To expect the reverse too, add a second Match.
@@ -42,6 +42,34 @@ pub type Report {
   claim if @recommended_at is some(at) { at < @corrections.size }
   claim @original.method is none and @corrections.size == Method.all.size
   claim every at, outcome in @corrections { outcome.method == Method.all[at] }
+
+// Makes the report on these outcomes, and chooses among them.
+pub fn of_outcomes(
+  take original: Outcome,
+  take corrections: List<Outcome>,
+  distances: Distances,
+  options: Options,
+  matches: Set<Match>,
+) -> Report {
+  proved require original.method is none, corrections.size == Method.all.size, options.margin >= 0
+  proved require every at, outcome in corrections { outcome.method == Method.all[at] }
+  proved require every known in matches { known.suits(distances.item_count()) }
+  proved require original.matches_found == found_in(original.lists, matches)
+  proved require every outcome in corrections {
+    outcome.matches_found == found_in(outcome.lists, matches)
+  }
+
+  claim recommends_by_the_rules(result, options, matches)
+
+  // The choice is made on the reported numbers, and the rule is stated on the lists.
+  prove every outcome in corrections {
+    helps(outcome, original) == improves_on(original.lists, outcome.lists, matches)
+  }
+
+  matches_out_of_reach = count_out_of_reach(distances, matches)
+  (recommended_at, passed_over) = choice_after_preference(original, corrections, options)
+  Report { original, corrections, matches_out_of_reach, passed_over, recommended_at }
+}
 
 // The recommended correction, or none if none of them helps.
 pub fn Report.recommended(self) -> read Outcome? { @corrections[try @recommended_at] }
