@@ -8,6 +8,7 @@ import ./src/correction
 import ./src/distances
 import ./src/imbalance
 import ./src/lists
+import ./src/method
 import ./src/options
 import ./src/problem
 import ./src/report
@@ -20,7 +21,7 @@ pub type Distances = distances.Distances
 pub type Imbalance = imbalance.Imbalance
 pub type Lists = lists.Lists
 pub type Match = report.Match
-pub type Method = correction.Method
+pub type Method = method.Method
 pub type Neighbor = lists.Neighbor
 pub type Options = options.Options
 pub type Outcome = report.Outcome

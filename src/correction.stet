@@ -4,18 +4,11 @@ import ./adjustment { Adjustment }
 import ./distances { Distances }
 import ./lists { Lists, are_nearest, find_lists }
 import ./local_scaling { LocalScaling }
+import ./method { Method }
 import ./mutual_proximity
 import ./options { Options }
 import ./saved { SavedModel }
 import ./shared_reciprocal { SharedReciprocal }
-
-pub type Method =
-  // By local spacing: how a pair's distance compares with what's usual around its two items.
-  | local_scaling
-  // By mutual rank: how highly each item of a pair ranks the other.
-  | mutual_proximity
-  // By shared reciprocal neighbors: how many of those the two items have in common.
-  | shared_reciprocal
 
 pub data Correction { distances: Distances, lists: Lists, adjustment: Adjustment }
 

@@ -1,7 +1,7 @@
 // The sizes that a caller chooses, and the method that they'd rather have.
 
-import ./correction { Method }
 import ./distances { Distances }
+import ./method { Method }
 import ./problem { Problem }
 
 pub data Options {

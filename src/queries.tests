@@ -1,6 +1,6 @@
 // Which queries and shortlists are refused.
 
-import ./correction { Method }
+import ./method { Method }
 import ./results { Candidate }
 import ./samples { candidates_of, fitted, five_as_matrix, on_line }
 

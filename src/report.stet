@@ -3,10 +3,11 @@
 part choice, measuring, promises
 
 import ./adjustment { Adjustment }
-import ./correction { Correction, Method }
+import ./correction { Correction }
 import ./distances { Distances }
 import ./imbalance { Imbalance, surplus_of }
 import ./lists { Lists, are_nearest, find_lists }
+import ./method { Method }
 import ./options { Options }
 
 // Says that `partner` belongs in `item`'s list. To expect the reverse too, add a second Match.

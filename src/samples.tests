@@ -4,8 +4,9 @@ import math
 import random
 import ./adjustment { Adjustment }
 import ./report { Match }
-import ./correction { Method }
+import ./correction
 import ./distances { Distances }
+import ./method { Method }
 import ./options { Options }
 import ./results { Candidate }
 

@@ -2,10 +2,9 @@
 
 import bytes
 import codec
-import hubness { Options }
+import hubness { Method, Options }
 import json
 import ./adjustment { Adjustment, of_model }
-import ./correction { Method }
 import ./distances { Distances }
 import ./lists
 import ./checks { expect_scores_near }
