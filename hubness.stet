@@ -4,6 +4,7 @@
 pub module
 
 import ./src/adjustment
+import ./src/candidates
 import ./src/correction
 import ./src/distances
 import ./src/imbalance
@@ -12,10 +13,9 @@ import ./src/method
 import ./src/options
 import ./src/problem
 import ./src/report
-import ./src/results
 
 pub type Adjustment = adjustment.Adjustment
-pub type Candidate = results.Candidate
+pub type Candidate = candidates.Candidate
 pub type Correction = correction.Correction
 pub type Distances = distances.Distances
 pub type Imbalance = imbalance.Imbalance

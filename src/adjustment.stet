@@ -2,10 +2,11 @@
 
 import bytes { Bytes }
 import json { Json }
+import ./candidates { Candidate }
 import ./lists { Neighbor, are_candidates, are_finite, has_no_repeats, is_nearer }
 import ./mutual_proximity
 import ./problem { Problem }
-import ./results { Candidate }
+import ./queries { check_shortlist, is_shortlist }
 import ./saved { SavedModel }
 
 // A correction that's fitted to a collection. It doesn't need the collection's distances any more,
@@ -59,7 +60,7 @@ pub fn Adjustment.rerank(self, distances: [F64]) -> List<Neighbor> fails Problem
 // rest are taken to be farther from the query. If they are, and the shortlist is longer than a
 // neighborhood, each item gets the distance that `rerank` would give it.
 pub fn Adjustment.rerank_shortlist(self, shortlist: [Candidate]) -> List<Neighbor> fails Problem {
-  claim succeeds == is_valid(shortlist, @item_count())
+  claim succeeds == is_shortlist(shortlist, @item_count())
   claim if succeeds { result.size == shortlist.size and has_no_repeats(result) }
   claim if succeeds { are_finite(result) and is_ranked(result) }
   claim if succeeds {
@@ -99,27 +100,6 @@ spec fn ranks_before(a: Neighbor, b: Neighbor) -> Bool {
   if a.distance != b.distance { return a.distance < b.distance }
   if a.original_distance != b.original_distance { return a.original_distance < b.original_distance }
   a.item < b.item
-}
-
-spec fn is_valid(shortlist: [Candidate], item_count: Int) -> Bool {
-  shortlist.all_distinct(given => given.item)
-    and every given in shortlist { 0 <= given.item < item_count and given.distance.is_finite() }
-}
-
-fn check_shortlist(shortlist: [Candidate], item_count: Size) fails Problem {
-  claim succeeds == is_valid(shortlist, item_count)
-
-  var seen = Set<Int>()
-  for at, given in shortlist {
-    invariant every item in 0..item_count {
-      seen.has(item) == any i in 0..at { shortlist[i].item == item }
-    }
-
-    if not (0 <= given.item < item_count) { fail :unknown_candidate(given.item) }
-    if seen.has(given.item) { fail :repeated_candidate(given.item) }
-    if not given.distance.is_finite() { fail :query_not_finite(given.item) }
-    seen.add(given.item)
-  }
 }
 
 fn Adjustment.correct_query(self, candidates: [Neighbor]) -> List<F64> {

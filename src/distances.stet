@@ -1,9 +1,10 @@
 // The distances between the items of a collection.
 
 import parallel
+import ./candidates { Candidate }
 import ./partners { Partners }
 import ./problem { Problem }
-import ./results { Candidate, are_valid, distance_in, midpoint }
+import ./results { are_valid, distance_in, midpoint }
 
 // One distance for each known pair of items, which are numbered from 0. Smaller means nearer, and
 // any finite number will do, so similarities can be given by negating them. An item's partners are

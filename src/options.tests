@@ -1,5 +1,5 @@
 import hubness
-import ./results { Candidate }
+import ./candidates { Candidate }
 import ./samples { five_searched, matches_of, noisy_pairs, on_line, results_of }
 
 test "a list needs at least one neighbor, and can't need more than there are" {

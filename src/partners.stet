@@ -2,10 +2,11 @@
 // and the two are then partners.
 
 import parallel
+import ./candidates { Candidate, are_faultless }
 import ./problem { Problem }
 import ./results {
-  Candidate, are_valid, are_valid_for, check_results, distance_among, distance_in, mean_of_given,
-  midpoint, midpoint_is_symmetric,
+  are_valid, check_results, distance_among, distance_in, mean_of_given, midpoint,
+  midpoint_is_symmetric,
 }
 
 // `rows[item]` has that item's partners, in the order of their numbers. Each pair is in both of its
@@ -76,7 +77,7 @@ pub fn Partners.of(results: [List<Candidate>]) -> Partners fails Problem {
 
 fn others_in_order(item: Int, results: [List<Candidate>]) -> List<Candidate> {
   require 0 <= item < results.size
-  proved require are_valid_for(item, results[item], results.size)
+  proved require are_faultless(results[item], results.size, item)
 
   claim is_row_of(item, result, results.size) and are_finite(result)
   claim every other in 0..results.size {

@@ -1,7 +1,6 @@
 // Which queries and shortlists are refused.
 
 import ./method { Method }
-import ./results { Candidate }
 import ./samples { candidates_of, fitted, five_as_matrix, on_line }
 
 test "a query needs a finite distance to each item" {

@@ -1,45 +1,23 @@
 // What a search index found for each item. `results[item]` has that item's results, in any order.
 
+import ./candidates { Candidate, are_faultless, first_fault }
 import ./problem { Problem }
-
-// A result of a search: an item, and its distance from what was searched for.
-pub data Candidate { item: Int, distance: F64 }
 
 // Apart from itself, each item has items of the collection, once each, at finite distances.
 pub spec fn are_valid(results: [List<Candidate>]) -> Bool {
-  every item, found in results { are_valid_for(item, found, results.size) }
-}
-
-pub spec fn are_valid_for(item: Int, found: [Candidate], item_count: Int) -> Bool {
-  every at, given in found {
-    if given.item != item {
-      0 <= given.item < item_count
-        and given.distance.is_finite()
-        and every i in 0..at { found[i].item != given.item }
-    }
-  }
+  every item, found in results { are_faultless(found, results.size, item) }
 }
 
 pub fn check_results(results: [List<Candidate>]) fails Problem {
   claim succeeds == are_valid(results)
 
-  for item, found in results { check_results_of(item, found, results.size) }
-}
-
-fn check_results_of(item: Int, found: [Candidate], item_count: Size) fails Problem {
-  claim succeeds == are_valid_for(item, found, item_count)
-
-  var seen = Set<Int>()
-  for at, given in found {
-    invariant every other in 0..item_count {
-      other == item or seen.has(other) == any i in 0..at { found[i].item == other }
+  for item, found in results {
+    fault = first_fault(found, results.size, item) else continue
+    match fault {
+      :unknown(other) => fail :unknown_result(item, other)
+      :repeated(other) => fail :repeated_result(item, other)
+      :not_finite(other) => fail :not_finite(item, other)
     }
-
-    if given.item == item { continue }
-    if not (0 <= given.item < item_count) { fail :unknown_result(item, given.item) }
-    if seen.has(given.item) { fail :repeated_result(item, given.item) }
-    if not given.distance.is_finite() { fail :not_finite(item, given.item) }
-    seen.add(given.item)
   }
 }
 

@@ -8,7 +8,7 @@ import ./correction
 import ./distances { Distances }
 import ./method { Method }
 import ./options { Options }
-import ./results { Candidate }
+import ./candidates { Candidate }
 
 // Points on a line.
 pub fn on_line(positions: [F64]) -> Distances {

@@ -1,0 +1,20 @@
+// What a query has to be. A shortlist has some of the items, and a full query has them all.
+
+import ./candidates { Candidate, first_fault }
+import ./problem { Problem }
+
+pub spec fn is_shortlist(shortlist: [Candidate], item_count: Int) -> Bool {
+  shortlist.all_distinct(given => given.item)
+    and every given in shortlist { 0 <= given.item < item_count and given.distance.is_finite() }
+}
+
+pub fn check_shortlist(shortlist: [Candidate], item_count: Size) fails Problem {
+  claim succeeds == is_shortlist(shortlist, item_count)
+
+  fault = first_fault(shortlist, item_count, none) else return
+  match fault {
+    :unknown(item) => fail :unknown_candidate(item)
+    :repeated(item) => fail :repeated_candidate(item)
+    :not_finite(item) => fail :query_not_finite(item)
+  }
+}
