@@ -2,11 +2,11 @@
 
 import bytes { Bytes }
 import json { Json }
-import ./candidates { Candidate }
-import ./lists { Neighbor, are_candidates, are_finite, has_no_repeats, is_nearer }
+import ./candidates { Candidate, distances_of }
+import ./lists { Neighbor, are_finite, has_no_repeats, is_nearer }
 import ./mutual_proximity
 import ./problem { Problem }
-import ./queries { check_shortlist, is_shortlist }
+import ./queries { check_shortlist, is_shortlist, is_sorted_shortlist }
 import ./saved { SavedModel }
 
 // A correction that's fitted to a collection. It doesn't need the collection's distances any more,
@@ -74,17 +74,15 @@ pub fn Adjustment.rerank_shortlist(self, shortlist: [Candidate]) -> List<Neighbo
   check_shortlist(shortlist, @item_count())
   if shortlist.is_empty() { return [] }
 
-  var candidates = shortlist.map(given => Neighbor {
-    item: given.item,
-    distance: given.distance,
-    original_distance: given.distance,
-  })
-
-  candidates.sort_by(candidate => (candidate.distance, candidate.item))
+  candidates = shortlist.sorted_by(candidate => (candidate.distance, candidate.item))
   proof pigeonhole_in_range(candidates, candidate => candidate.item, 0, @item_count())
   corrected = @correct_query(candidates)
-  var ranked =
-    List.filled_by(candidates.size, at => Neighbor { ..candidates[at], distance: corrected[at] })
+  var ranked = List.filled_by(candidates.size, at => Neighbor {
+    item: candidates[at].item,
+    distance: corrected[at],
+    original_distance: candidates[at].distance,
+  })
+
   ranked.sort_with(is_nearer)
   ranked
 }
@@ -102,13 +100,14 @@ spec fn ranks_before(a: Neighbor, b: Neighbor) -> Bool {
   a.item < b.item
 }
 
-fn Adjustment.correct_query(self, candidates: [Neighbor]) -> List<F64> {
-  proved require are_candidates(candidates, @item_count())
+// The corrected distance from a query to each candidate.
+fn Adjustment.correct_query(self, candidates: [Candidate]) -> List<F64> {
+  proved require is_sorted_shortlist(candidates, @item_count())
 
   claim result.size == candidates.size and every distance in result { distance.is_finite() }
 
   match @model.view() {
-    :uncorrected(_) => candidates.map(candidate => candidate.original_distance)
+    :uncorrected(_) => distances_of(candidates)
     :local_scaling(model) => model.correct_query(candidates)
     :mutual_proximity(rows) => mutual_proximity.correct_query(rows, candidates)
     :shared_reciprocal(model) => model.correct_query(candidates)

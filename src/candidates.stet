@@ -34,3 +34,5 @@ pub fn first_fault(found: [Candidate], item_count: Size, ignored: Int?) -> Fault
 
   none
 }
+
+pub fn distances_of(found: [Candidate]) -> List<F64> { found.map(given => given.distance) }

@@ -90,16 +90,6 @@ pub spec fn are_finite(list: [Neighbor]) -> Bool {
   }
 }
 
-// What a model can take for granted about a query: it has some items of the collection, once each,
-// the nearest first.
-pub spec fn are_candidates(list: [Neighbor], item_count: Int) -> Bool {
-  1 <= list.size <= item_count
-    and has_no_repeats(list)
-    and are_finite(list)
-    and (every candidate in list { 0 <= candidate.item < item_count })
-    and every i in 1..list.size { list[i - 1].original_distance <= list[i].original_distance }
-}
-
 // Lists the neighbors by their corrected distances, and settles ties by the original ones.
 pub fn find_lists(corrected: Distances, original: Distances, list_size: Int) -> Lists {
   proved require corrected.has_same_pairs(original)
@@ -128,12 +118,12 @@ pub fn list_of(owner: Int, corrected: Distances, original: Distances, size: Int)
 
   claim holds_nearest(result, owner, corrected, original)
 
-  nearest(others(owner, corrected, original), size)
+  nearest(partners_as_neighbors(owner, corrected, original), size)
 }
 
 // Returns `owner`'s partners, starting after it and wrapping around. This order settles exact ties.
 // If it started at item 0 for every owner, ties alone would turn the first items into hubs.
-fn others(owner: Int, corrected: Distances, original: Distances) -> List<Neighbor> {
+fn partners_as_neighbors(owner: Int, corrected: Distances, original: Distances) -> List<Neighbor> {
   require 0 <= owner < original.item_count()
   proved require corrected.has_same_pairs(original)
 
@@ -160,30 +150,30 @@ fn others(owner: Int, corrected: Distances, original: Distances) -> List<Neighbo
   })
 }
 
-// Returns the `count` nearest candidates in order. Those that tie stay in the order given.
-fn nearest(candidates: [Neighbor], count: Size) -> List<Neighbor> {
-  require 1 <= count <= candidates.size
-  proved require are_finite(candidates)
+// Returns the `count` nearest of `others`, in order. Those that tie stay in the order given.
+fn nearest(others: [Neighbor], count: Size) -> List<Neighbor> {
+  require 1 <= count <= others.size
+  proved require are_finite(others)
 
   claim result.size == count
   claim every neighbor in result {
-    any candidate in candidates { identical(neighbor, candidate) }
+    any other in others { identical(neighbor, other) }
   }
 
-  claim if has_no_repeats(candidates) { has_no_repeats(result) }
+  claim if has_no_repeats(others) { has_no_repeats(result) }
   claim is_in_order(result)
-  claim every candidate in candidates { is_listed_or_no_nearer(candidate, result) }
+  claim every other in others { is_listed_or_no_nearer(other, result) }
 
-  // Candidates gather in `best`, which is cut back whenever it has doubled. Most of them are no
+  // They gather in `best`, which is cut back whenever it has doubled. Most of them are no
   // nearer than the last one to survive a cut, and cost a single comparison.
   var best = List<Neighbor>(), cutoff: Neighbor? = none
-  for at, candidate in candidates {
+  for at, other in others {
     invariant if cutoff is none { best.size == at } else { best.size >= count }
     invariant every kept in best {
-      any i in 0..at { identical(kept, candidates[i]) }
+      any i in 0..at { identical(kept, others[i]) }
     }
 
-    invariant if has_no_repeats(candidates) { has_no_repeats(best) }
+    invariant if has_no_repeats(others) { has_no_repeats(best) }
     invariant if cutoff is some(last) {
       last.distance.is_finite()
         and last.original_distance.is_finite()
@@ -191,12 +181,12 @@ fn nearest(candidates: [Neighbor], count: Size) -> List<Neighbor> {
     }
 
     invariant every i in 0..at {
-      (any kept in best { identical(kept, candidates[i]) })
-        or (cutoff is some(last) and is_as_near(last, candidates[i]))
+      (any kept in best { identical(kept, others[i]) })
+        or (cutoff is some(last) and is_as_near(last, others[i]))
     }
 
-    if cutoff is some(last) and not is_nearer(candidate, last) { continue }
-    best.push(candidate)
+    if cutoff is some(last) and not is_nearer(other, last) { continue }
+    best.push(other)
     if best.size == 2 * count {
       keep_nearest(edit best, count)
       cutoff = best[count - 1]
@@ -237,4 +227,8 @@ pub fn Lists.items(self) -> List<List<Int>> {
   }
 
   @neighbors.map(list => list.map(neighbor => neighbor.item))
+}
+
+pub fn original_distances(list: [Neighbor]) -> List<F64> {
+  list.map(neighbor => neighbor.original_distance)
 }

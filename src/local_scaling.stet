@@ -6,8 +6,10 @@
 
 import bytes { Bytes }
 import json { Json }
+import ./candidates { Candidate, distances_of }
 import ./distances { Distances }
-import ./lists { Lists, Neighbor, are_candidates, are_finite }
+import ./lists { Lists, original_distances }
+import ./queries { is_sorted_shortlist }
 
 pub type LocalScaling { pub readonly neighborhood: Size, spacings: List<F64> }
   where 1 <= neighborhood < spacings.size
@@ -18,7 +20,7 @@ pub LocalScaling is Json, Bytes
 pub fn LocalScaling.fit(neighborhoods: Lists) -> LocalScaling {
   LocalScaling {
     neighborhood: neighborhoods.list_size,
-    spacings: neighborhoods.neighbors.map(list => spacing(list)),
+    spacings: neighborhoods.neighbors.map(list => spacing(original_distances(list))),
   }
 }
 
@@ -38,36 +40,34 @@ pub fn LocalScaling.correct(self, original: Distances) -> Distances {
   }
 }
 
-// The corrected distance from a query to each candidate. They come with the nearest first.
-pub fn LocalScaling.correct_query(self, candidates: [Neighbor]) -> List<F64> {
-  proved require are_candidates(candidates, @item_count())
+// The corrected distance from a query to each candidate.
+pub fn LocalScaling.correct_query(self, candidates: [Candidate]) -> List<F64> {
+  proved require is_sorted_shortlist(candidates, @item_count())
 
   claim result.size == candidates.size and every distance in result { distance.is_finite() }
 
   // A short shortlist's spacing may not give an exact total, so it comes last, where it can't break
   // a tie.
-  query_spacing = spacing(candidates.first_items(@neighborhood))
-  candidates.map(
-    candidate => @scaled(candidate.original_distance, @spacings[candidate.item], query_spacing)
-  )
+  query_spacing = spacing(distances_of(candidates.first_items(@neighborhood)))
+  candidates.map(candidate => @scaled(candidate.distance, @spacings[candidate.item], query_spacing))
 }
 
-// `nearest` is in order, the nearest first.
-fn spacing(nearest: [Neighbor]) -> F64 {
+// `nearest` has the distances to the nearest neighbors, in ascending order.
+fn spacing(nearest: [F64]) -> F64 {
   require nearest.size > 0
 
-  claim if are_finite(nearest) { result.is_finite() }
+  claim if nearest.all(distance => distance.is_finite()) { result.is_finite() }
 
   // Dividing last rounds only once, which `total_of` relies on. But the sum may overflow.
-  total = nearest.sum(neighbor => neighbor.original_distance)
+  total = nearest.sum()
   mean = if total.is_finite() {
     total / F64(nearest.size)
   } else {
-    nearest.sum(neighbor => neighbor.original_distance / F64(nearest.size))
+    nearest.sum(distance => distance / F64(nearest.size))
   }
 
   // Rounding can carry a mean just past the largest of its terms, and so out of F64's range.
-  mean.clamp(nearest[0].original_distance, nearest[nearest.size - 1].original_distance)
+  mean.clamp(nearest[0], nearest[nearest.size - 1])
 }
 
 // Half of the distance's excess over the mean of the two spacings. The whole could overflow.

@@ -123,12 +123,8 @@ test "a query's distances compare as they do in exact arithmetic" (
   given = query.first_items(sample.item_count).map(level => F64(Int(level) % sample.level_count))
   if given.is_empty() { return }
   candidates = List
-    .filled_by(given.size, item => Neighbor {
-      item,
-      distance: 0.0,
-      original_distance: units.of(given[item]),
-    })
-    .sorted_by(candidate => candidate.original_distance)
+    .filled_by(given.size, item => Candidate { item, distance: units.of(given[item]) })
+    .sorted_by(candidate => candidate.distance)
   distances = LocalScaling.fit(find_lists(original, original, size)).correct_query(candidates)
   scores =
     candidates.map(candidate => exact_score(given[candidate.item], candidate.item, plain, size))

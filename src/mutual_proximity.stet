@@ -9,9 +9,10 @@
 
 import parallel
 import sorted/numbers
+import ./candidates { Candidate, distances_of }
 import ./distances { Distances }
-import ./lists { Neighbor, are_candidates }
 import ./problem { Problem }
+import ./queries { is_sorted_shortlist }
 
 pub spec fn are_rows(rows: [List<F64>]) -> Bool {
   rows.size >= 2 and every row in rows {
@@ -104,20 +105,19 @@ fn correct_row_by_row(rows: [List<F64>], original: Distances) -> Distances fails
 
 // The corrected distance from a query to each candidate. It's what the pair would get if the query
 // joined the collection, with its candidates for partners.
-pub fn correct_query(rows: [List<F64>], candidates: [Neighbor]) -> List<F64> {
-  proved require are_candidates(candidates, rows.size), are_rows(rows)
+pub fn correct_query(rows: [List<F64>], candidates: [Candidate]) -> List<F64> {
+  proved require is_sorted_shortlist(candidates, rows.size), are_rows(rows)
 
   claim result.size == candidates.size and every distance in result { 0.0 <= distance <= 1.0 }
 
-  query_row = candidates.map(candidate => candidate.original_distance)
-  candidates.map(candidate => {
-    distance = candidate.original_distance
-    mutual_distance(
-      count_farther(query_row, distance, rows.size),
-      count_farther(rows[candidate.item], distance, rows.size - 1),
+  query_row = distances_of(candidates)
+  candidates.map(
+    candidate => mutual_distance(
+      count_farther(query_row, candidate.distance, rows.size),
+      count_farther(rows[candidate.item], candidate.distance, rows.size - 1),
       rows.size,
     )
-  })
+  )
 }
 
 // How many of an item's `other_count` others are farther than `distance`, which includes all that

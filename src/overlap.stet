@@ -1,7 +1,8 @@
 // Counts how many members of one circle are in another, for shared reciprocal neighbors. There are
 // three ways, which all give `overlap_of`, and each is the fastest for some job.
 
-import ./lists { Neighbor, are_candidates }
+import ./candidates { Candidate }
+import ./queries { is_sorted_shortlist }
 
 pub spec fn is_in(item: Int, circle: [Int]) -> Bool {
   any member in circle { member == item }
@@ -43,11 +44,11 @@ internal const entries_per_lookup = 32
 // For a query whose circle has `members`, with each of its candidates.
 pub fn query_overlaps(
   members: [Int],
-  candidates: [Neighbor],
+  candidates: [Candidate],
   circles: [List<Int>],
   neighborhood: Size,
 ) -> List<Int> {
-  proved require are_mutual(circles), are_candidates(candidates, circles.size)
+  proved require are_mutual(circles), is_sorted_shortlist(candidates, circles.size)
   proved require every member in members { 0 <= member < circles.size }
 
   claim result.size == candidates.size

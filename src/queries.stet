@@ -8,6 +8,13 @@ pub spec fn is_shortlist(shortlist: [Candidate], item_count: Int) -> Bool {
     and every given in shortlist { 0 <= given.item < item_count and given.distance.is_finite() }
 }
 
+// What each method can take for granted about a query. It isn't empty, and the nearest come first.
+pub spec fn is_sorted_shortlist(candidates: [Candidate], item_count: Int) -> Bool {
+  1 <= candidates.size <= item_count
+    and is_shortlist(candidates, item_count)
+    and every i in 1..candidates.size { candidates[i - 1].distance <= candidates[i].distance }
+}
+
 pub fn check_shortlist(shortlist: [Candidate], item_count: Size) fails Problem {
   claim succeeds == is_shortlist(shortlist, item_count)
 

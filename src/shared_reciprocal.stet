@@ -14,12 +14,14 @@ part saved_circles
 import bytes { Bytes }
 import json { Json }
 import parallel
+import ./candidates { Candidate, distances_of }
 import ./distances { Distances }
-import ./lists { Neighbor, are_candidates, has_no_repeats, list_of }
+import ./lists { list_of, original_distances }
 import ./overlap {
   all_overlaps_in_table, has_each_once, is_in, pair_overlap_by_set, query_overlaps,
 }
 import ./problem { Problem }
+import ./queries { is_sorted_shortlist }
 
 pub type SharedReciprocal {
   pub readonly neighborhood: Size,
@@ -51,7 +53,10 @@ pub fn SharedReciprocal.fit(original: Distances, neighborhood: Int) -> SharedRec
     item => list_of(item, original, original, min(neighborhood + 1, original.partner_count(item))),
   )
 
-  lists = nearest.map(list => neighborhood_in(list, neighborhood).map(near => near.item))
+  lists = nearest.map(list => {
+    list[..count_within(original_distances(list), neighborhood)].map(near => near.item)
+  })
+
   prove every item, list in lists { has_each_once(list) and not list.has(item) }
 
   sets = lists.map(list => Set.of(list))
@@ -74,29 +79,25 @@ pub fn SharedReciprocal.fit(original: Distances, neighborhood: Int) -> SharedRec
 
   prove every item, circle in circles { is_in(item, circle) }
 
-  radii = nearest.map(list => radius_in(list, neighborhood))
+  radii = nearest.map(list => radius_in(original_distances(list), neighborhood))
   SharedReciprocal { neighborhood, radii, circles }
 }
 
-// The first `size` of `nearest`, which is in order, without any that tie with the next one.
-fn neighborhood_in(nearest: [Neighbor], size: Size) -> List<Neighbor> {
-  claim result.size <= size
-  claim every near in result {
-    any given in nearest { identical(near, given) }
-  }
+// How many of the `nearest` distances, which are in ascending order, are in a neighborhood. That's
+// the first `size`, without any that tie with the next one.
+fn count_within(nearest: [F64], size: Size) -> Size {
+  claim result <= size and result <= nearest.size
 
-  claim if has_no_repeats(nearest) { has_no_repeats(result) }
-
-  next_distance = nearest.get(size)?.original_distance
-  nearest.first_items(size).filter(near => near.original_distance != next_distance)
+  next = nearest.get(size)
+  nearest.first_items(size).count(distance => distance != next)
 }
 
 // A neighborhood reaches to its last place, or stops just short of a tie that it left out.
-fn radius_in(nearest: [Neighbor], size: Size) -> F64 {
+fn radius_in(nearest: [F64], size: Size) -> F64 {
   require 1 <= size <= nearest.size
 
-  spec edge = nearest[size - 1].original_distance
-  spec is_tied = size < nearest.size and nearest[size].original_distance == edge
+  spec edge = nearest[size - 1]
+  spec is_tied = size < nearest.size and nearest[size] == edge
 
   // It takes in whatever is nearer than its edge, however slightly, and nothing farther.
   claim if edge.is_finite() {
@@ -110,8 +111,8 @@ fn radius_in(nearest: [Neighbor], size: Size) -> F64 {
     (edge <= result) == (not is_tied or edge == -F64.max_value())
   }
 
-  last = nearest[size - 1].original_distance
-  if nearest.get(size)?.original_distance == last { last.nextafter(-F64.max_value()) } else { last }
+  last = nearest[size - 1]
+  if nearest.get(size) == last { last.nextafter(-F64.max_value()) } else { last }
 }
 
 pub fn SharedReciprocal.item_count(self) -> Size { @circles.size }
@@ -149,17 +150,19 @@ fn SharedReciprocal.correct_known_pairs(self, original: Distances) -> Distances 
   })
 }
 
-// The corrected distance from a query to each candidate. They come with the nearest first.
+// The corrected distance from a query to each candidate.
 //
 // The query joins each neighborhood whose radius it's within, and pushes nobody out. So those grow
 // by one, and its own is one larger too. That gives a copy of an item the same circle as the item.
-pub fn SharedReciprocal.correct_query(self, candidates: [Neighbor]) -> List<F64> {
-  proved require are_candidates(candidates, @item_count())
+pub fn SharedReciprocal.correct_query(self, candidates: [Candidate]) -> List<F64> {
+  proved require is_sorted_shortlist(candidates, @item_count())
 
   claim result.size == candidates.size and every distance in result { 0.0 <= distance <= 1.0 }
 
-  reciprocal = neighborhood_in(candidates, @neighborhood + 1)
-    .filter(candidate => candidate.original_distance <= @radii[candidate.item])
+  size = @neighborhood + 1
+  within = count_within(distances_of(candidates.first_items(size + 1)), size)
+  reciprocal = candidates[..within]
+    .filter(candidate => candidate.distance <= @radii[candidate.item])
     .map(candidate => candidate.item)
 
   overlaps = query_overlaps(reciprocal, candidates, @circles, @neighborhood)

@@ -104,12 +104,7 @@ test "a query's distances agree with putting it in the sets" (sample: Sample, si
       and distance <= row.sorted()[size - 1]
   })
 
-  candidates = by_distance.map(item => Neighbor {
-    item,
-    distance: 0.0,
-    original_distance: all.between(query, item),
-  })
-
+  candidates = by_distance.map(item => Candidate { item, distance: all.between(query, item) })
   distances = SharedReciprocal.fit(original, size).correct_query(candidates)
   query_circle = Set.of(joined + [query])
   for at, item in by_distance {
@@ -136,8 +131,8 @@ test "items that a shortlist doesn't reach change none of its distances, however
   given = sample.query(query_levels)
   if given.is_empty() { return }
   candidates = List
-    .filled_by(given.size, item => Neighbor { item, distance: 0.0, original_distance: given[item] })
-    .sorted_by(candidate => candidate.original_distance)
+    .filled_by(given.size, item => Candidate { item, distance: given[item] })
+    .sorted_by(candidate => candidate.distance)
   expect with_loners.correct_query(candidates) == model.correct_query(candidates)
 }
 
