@@ -3,18 +3,14 @@ import ./samples { Sample, last_found_nothing, results_of }
 
 test "a pair is known if either item found the other, and gets the mean if both did" {
   partners = Partners.of(last_found_nothing())
-  expect partners.rows == results_of([
-    [(1, 1.5), (2, 4.0)],
-    [(0, 1.5), (3, 3.0)],
-    [(0, 4.0), (3, 5.0)],
-    [(1, 3.0), (2, 5.0)],
-  ])
+  expect partners.rows.map(row => row.map(partner => (partner.item, partner.distance)))
+    == [[(1, 1.5), (2, 4.0)], [(0, 1.5), (3, 3.0)], [(0, 4.0), (3, 5.0)], [(1, 3.0), (2, 5.0)]]
 
   expect partners.get(3, 1) == 3.0 and partners.get(0, 3) is none
 }
 
 test "an item's own results are ignored, however many it has" {
-  expect Partners.of(results_of([[(0, 1.0), (0, F64.infinity())]])).rows == results_of([[]])
+  expect Partners.of(results_of([[(0, 1.0), (0, F64.infinity())]])).rows == [[]]
   expect Partners.of([]).rows.is_empty()
 }
 
