@@ -6,6 +6,7 @@
 
 import bytes { Bytes }
 import json { Json }
+import parallel
 import ./candidates { Candidate, distances_of }
 import ./distances { Distances }
 import ./lists { Lists, original_distances }
@@ -20,7 +21,7 @@ pub LocalScaling is Json, Bytes
 pub fn LocalScaling.fit(neighborhoods: Lists) -> LocalScaling {
   LocalScaling {
     neighborhood: neighborhoods.list_size,
-    spacings: neighborhoods.neighbors.map(list => spacing(original_distances(list))),
+    spacings: parallel.map(neighborhoods.neighbors, list => spacing(original_distances(list))),
   }
 }
 

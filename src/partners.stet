@@ -91,10 +91,8 @@ fn others_in_order(item: Int, results: [List<Candidate>]) -> List<Partner> {
     other == item or identical(distance_in_row(result, other), distance_among(results[item], other))
   }
 
-  var others = results[item].filter_map(given => {
-    if given.item == item { none } else { Partner { item: given.item, distance: given.distance } }
-  })
-
+  var others = results[item].map(given => Partner { item: given.item, distance: given.distance })
+  others.retain(other => other.item != item)
   others.sort_by_int(other => other.item)
   others
 }
