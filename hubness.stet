@@ -31,6 +31,7 @@ pub type Report = report.Report
 // Measures the imbalance, tries every correction, and recommends one if any helps. A correction
 // helps if it reduces the imbalance without finding fewer of the known `matches`. The options can
 // prefer a method, which is recommended if it helps and is within their margin of the usual choice.
+// The terms in these claims are defined in src/promises.stet.
 pub fn analyze(
   distances: Distances,
   options: Options = Options {},

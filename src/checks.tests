@@ -1,8 +1,8 @@
 // Ways to read and check the package's answers, for the tests.
 
-import ./report { Outcome, Report }
 import ./distances { Distances }
 import ./lists { Neighbor }
+import ./report { Outcome, Report }
 
 // The original outcome, and then each method's.
 pub fn outcomes(report: Report) -> List<Outcome> { [report.original] + report.corrections }

@@ -6,9 +6,12 @@ import ./partners { Partners }
 import ./problem { Problem }
 import ./results { are_valid, distance_in, midpoint }
 
-// One distance for each known pair of items, which are numbered from 0. Smaller means nearer, and
-// any finite number will do, so similarities can be given by negating them. An item's partners are
-// those that it has a known pair with. Only search results leave any pairs unknown.
+// One distance for each known pair of items, which are numbered from 0. Smaller means nearer. Any
+// finite number is accepted, but unless they obey the triangle inequality, local scaling can rank
+// another item above an exact copy. So don't just negate a similarity: README.md says what to pass.
+//
+// An item's partners are those that it has a known pair with. Only search results leave any pairs
+// unknown.
 pub type Distances { pairs: Pairs }
   claim if @pairs is :complete(triangle) {
     every item, row in triangle {

@@ -164,8 +164,8 @@ fn nearest(others: [Neighbor], count: Size) -> List<Neighbor> {
   claim is_in_order(result)
   claim every other in others { is_listed_or_no_nearer(other, result) }
 
-  // They gather in `best`, which is cut back whenever it has doubled. Most of them are no
-  // nearer than the last one to survive a cut, and cost a single comparison.
+  // Neighbors gather in `best`, which is cut back whenever it has doubled. Most of the others are
+  // no nearer than the last one to survive a cut, and cost a single comparison.
   var best = List<Neighbor>(), cutoff: Neighbor? = none
   for at, other in others {
     invariant if cutoff is none { best.size == at } else { best.size >= count }

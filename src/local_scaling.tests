@@ -1,6 +1,6 @@
 import hubness { Options }
-import ./lists { find_lists }
 import ./checks { expect_of_five, items_of, scores }
+import ./lists { find_lists }
 import ./plain { lists_by, row_of }
 import ./samples { Sample, fitted, five_searched, last_found_nothing, on_line, without_last }
 

@@ -1,6 +1,6 @@
 import hubness { Candidate, Options }
-import ./lists { find_lists }
 import ./checks { expect_of_five, expect_scores_near }
+import ./lists { find_lists }
 import ./plain { lists_by, row_of }
 import ./samples {
   Sample, everyone_found_item_2, fitted, five_as_matrix, five_rows, five_searched, on_line,

@@ -9,7 +9,8 @@ pub data Options {
   list_size: Int = 10,
 
   // The number of an item's nearest neighbors that a correction learns from. By default it's twice
-  // `list_size`, or the fewest partners that any item has, if that's less.
+  // `list_size`, or the fewest partners that any item has, if that's less. Mutual proximity learns
+  // from all of an item's partners instead.
   neighborhood: Int? = none,
 
   // The method to recommend in place of the usual choice, if it helps and is within the margin.

@@ -1,7 +1,7 @@
 // Slow, plain versions of what the package works out, for the tests to compare it with.
 
-import ./distances { Distances }
 import ./candidates { Candidate }
+import ./distances { Distances }
 
 // The distances from one item to all its partners.
 pub fn row_of(item: Int, distances: Distances) -> List<F64> {

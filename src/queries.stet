@@ -1,4 +1,4 @@
-// What a query has to be. A shortlist has some of the items, and a full query has them all.
+// What a query has to be. A full query is checked as a shortlist of all the items.
 
 import ./candidates { Candidate, first_fault }
 import ./problem { Problem }

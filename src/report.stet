@@ -44,7 +44,7 @@ pub type Report {
   claim @original.method is none and @corrections.size == Method.all.size
   claim every at, outcome in @corrections { outcome.method == Method.all[at] }
 
-// Makes the report on these outcomes, and chooses among them.
+// Chooses among these outcomes, and makes the report on them.
 pub fn of_outcomes(
   take original: Outcome,
   take corrections: List<Outcome>,

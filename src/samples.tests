@@ -3,12 +3,12 @@
 import math
 import random
 import ./adjustment { Adjustment }
-import ./report { Match }
+import ./candidates { Candidate }
 import ./correction
 import ./distances { Distances }
 import ./method { Method }
 import ./options { Options }
-import ./candidates { Candidate }
+import ./report { Match }
 
 // Points on a line.
 pub fn on_line(positions: [F64]) -> Distances {

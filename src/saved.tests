@@ -5,9 +5,9 @@ import codec
 import hubness { Method, Options }
 import json
 import ./adjustment { Adjustment, of_model }
+import ./checks { expect_scores_near }
 import ./distances { Distances }
 import ./lists
-import ./checks { expect_scores_near }
 import ./plain { row_of }
 import ./samples {
   Sample, fitted, five_searched, noisy_pairs, on_line, query_for_five, shortlist_for_five,

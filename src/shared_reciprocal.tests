@@ -1,6 +1,6 @@
 import hubness { Options }
-import ./overlap { entries_per_lookup }
 import ./checks { expect_of_five, scores }
+import ./overlap { entries_per_lookup }
 import ./plain { row_of }
 import ./samples { Sample, everyone_found_item_2, fitted, five_searched, on_line, without_last }
 
