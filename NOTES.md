@@ -44,14 +44,12 @@ They hold for a matrix and for search results. In a matrix, every other item is 
   level with the tie, unless that's at the lowest finite F64.
 - A group of identical items that are all partners, and that doesn't fit in a neighborhood, is at 1,
   the farthest, by shared reciprocal neighbors. Its items still list each other first.
-- A known match has a direction: it's found if the partner is in the item's list.
 - An item may be in its own search results any number of times.
 - A neighborhood that's too large is refused even for mutual proximity, which doesn't use it.
 - Of several faults in a call's options and matches, the first of these is named: a list size or a
   neighborhood that's less than 1 or isn't less than the number of items, the lowest item that's
   short of partners for either, a negative margin, and a wrong known match.
 - A shortlist is refused for its first faulty entry, and search results for the lowest item's first.
-- An adjustment is for the collection that it was fitted to. If that changes, fit a new one.
 - A saved adjustment whose parts don't fit together is refused: sizes that disagree, a number that
   isn't finite, a row of distances that's empty or out of order, an item whose partners and
   non-partners don't add up to all the others, or a circle of reciprocal neighbors that lacks its

@@ -1,6 +1,6 @@
 // README.md's examples, in its order.
 
-import hubness { Options, Outcome }
+import hubness { Distances, Options, Outcome }
 import ../src/checks { outcomes }
 import ../src/samples {
   five_as_matrix, five_searched, matches_of, query_for_five, shortlist_for_five,
@@ -43,8 +43,12 @@ fn summary(outcome: Outcome) -> Text {
 }
 
 test "a preferred method that's within the margin is recommended" {
+  distances = Distances.by(5, (a, b) => if a == 0 { F64(b) } else if a == 3 { 5.0 } else { 9.0 })
+  expect distances == five_as_matrix()
+
   options = Options { list_size: 1, preferred_method: :local_scaling, margin: 1 }
-  report = hubness.analyze(five_as_matrix(), options, matches_of([(4, 3), (3, 4)]))
+  report = hubness.analyze(distances, options, matches_of([(4, 3), (3, 4)]))
   expect report.recommended() == report.best() and report.best().method == :local_scaling
   expect report.passed_over == :mutual_proximity
+  expect report.corrections[..2].map(outcome => outcome.matches_found) == [1, 2]
 }
