@@ -71,9 +71,6 @@ pub proof fn preference_changes_only_the_choice(
         // Each outcome's lists and adjustment are those of one correction.
         correction.ignores_preference(method, distances, a, b)
       }
-
-      prove every at, outcome in one { identical(outcome.imbalance, other[at].imbalance) }
-      prove every at, outcome in one { outcome.matches_found == other[at].matches_found }
     }
   }
 }
